@@ -1,0 +1,88 @@
+// Sets of minutes. However the spans that make a set overlap, a minute is in it once or not at all.
+import ./calendar { Length, Minute }
+
+// The minutes from `from` up to, but not including, `to`.
+pub data Span { from: Minute, to: Minute } where from <= to
+
+pub fn Span.has(self, minute: Int) -> Bool { @from <= minute < @to }
+
+pub fn Span.length(self) -> Length { @to - @from }
+
+// The spans are in order, none is empty, and there's a gap between each and the next.
+pub type Periods { pub readonly spans: List<Span> }
+  claim is_tidy(@spans)
+
+spec fn is_tidy(spans: [Span]) -> Bool {
+  (every span in spans { span.from < span.to }) and every i in 0..spans.size {
+    every j in i + 1..spans.size { spans[i].to < spans[j].from }
+  }
+}
+
+pub spec fn covers(spans: [Span], minute: Int) -> Bool {
+  any span in spans { span.from <= minute < span.to }
+}
+
+// The spans may be in any order, and may overlap, touch or be empty.
+pub fn Periods.of(spans: [Span]) -> Periods {
+  claim every minute: Int { covers(result.spans, minute) == covers(spans, minute) }
+
+  sorted = spans.sorted_by(span => span.from)
+  var merged = List<Span>()
+  for at, span in sorted {
+    invariant is_tidy(merged)
+    invariant every done in merged {
+      every i in at..sorted.size { done.from <= sorted[i].from }
+    }
+
+    invariant every minute: Int { covers(merged, minute) == covers(sorted[..at], minute) }
+
+    add_span(edit merged, span)
+  }
+
+  Periods { spans: merged }
+}
+
+// Adds a span that starts no earlier than any of the others.
+fn add_span(edit spans: List<Span>, span: Span) {
+  proved require is_tidy(spans) and every other in spans { other.from <= span.from }
+  claim is_tidy(spans) and every other in spans { other.from <= span.from }
+  claim every minute: Int {
+    covers(spans, minute) == (covers(old spans, minute) or span.from <= minute < span.to)
+  }
+
+  if span.from == span.to { return }
+  if spans.last() is some(last) and span.from <= last.to {
+    spans[spans.size - 1] = Span { from: last.from, to: max(last.to, span.to) }
+  } else {
+    spans.push(span)
+  }
+}
+
+// Returns the first span that ends after the minute, which may be the one that holds it.
+fn Periods.first_ending_after(self, minute: Minute) -> Span? {
+  claim match result {
+    some(span) => minute < span.to
+      and every later in minute..span.to { covers(@spans, later) == (span.from <= later) }
+    none => every later: Int {
+      if later >= minute { not covers(@spans, later) }
+    }
+  }
+
+  @spans.get(@spans.partition_point(span => span.to <= minute))
+}
+
+pub fn Periods.has(self, minute: Minute) -> Bool {
+  claim result == covers(@spans, minute)
+
+  @first_ending_after(minute) is some(span) and span.from <= minute
+}
+
+// Returns the first minute after this one at which `has` changes, or `limit` if that's sooner.
+pub fn Periods.next_change(self, minute: Minute, limit: Minute) -> Minute {
+  require minute < limit
+  claim minute < result <= limit
+  claim every later in minute..result { covers(@spans, later) == covers(@spans, minute) }
+
+  span = @first_ending_after(minute) else return limit
+  min(if span.from <= minute { span.to } else { span.from }, limit)
+}
