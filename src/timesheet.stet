@@ -1,0 +1,233 @@
+// Splits a port call into stretches, and counts the minutes that go against the allowance.
+//
+// The spec functions at the end say what the answer is, a minute at a time. The code jumps from one
+// change to the next, and is proved to agree with them on every minute.
+import ./calendar { Length, Minute }
+import ./periods { Periods, Span, covers }
+
+// When an excuse is in force, relative to the moment that the allowance runs out.
+pub type Phase = always | until_spent | once_spent
+
+pub data Excuse { periods: Periods, phase: Phase }
+
+// A contract's clauses, once they've been given the times in a log. The clock runs from `start` up
+// to `stop`, and so never if the work was over before it was due to start.
+pub data Terms { call: Span, start: Minute, stop: Minute, allowance: Length, excuses: List<Excuse> }
+
+// What one excuse says of a minute. It has `lapsed` if only the spent allowance stops it applying.
+pub type Answer = silent | applies | lapsed
+
+pub type Verdict = not_started | laytime | demurrage | excused | stopped
+
+// There's an answer for each of the excuses, in their order.
+pub data Ruling { verdict: Verdict, answers: List<Answer> }
+
+pub data Stretch { span: Span, ruling: Ruling }
+
+pub data Timesheet { stretches: List<Stretch>, counted: Length }
+
+pub fn Stretch.counted(self) -> Length {
+  match @ruling.verdict {
+    :laytime | :demurrage => @span.length()
+    :not_started | :excused | :stopped => 0
+  }
+}
+
+table answer_when_met(phase: Phase, is_spent: Bool) -> Answer {
+  :always      | _     => :applies
+  :until_spent | false => :applies
+  :until_spent | true  => :lapsed
+  :once_spent  | false => :silent
+  :once_spent  | true  => :applies
+}
+
+// Decides one minute, given how many were counted before it.
+fn Terms.ruling_at(self, minute: Minute, used: Length) -> Ruling {
+  claim is_right(self, result, minute, used)
+
+  is_running = @start <= minute < @stop
+  is_spent = used >= @allowance
+  answers = @excuses.map(excuse => {
+    is_met = is_running and excuse.periods.has(minute)
+    if is_met { answer_when_met(excuse.phase, is_spent) } else { Answer.silent }
+  })
+
+  verdict: Verdict = if minute >= @stop {
+    :stopped
+  } else if minute < @start {
+    :not_started
+  } else if answers.has(:applies) {
+    :excused
+  } else if is_spent {
+    :demurrage
+  } else {
+    :laytime
+  }
+
+  Ruling { verdict, answers }
+}
+
+// Returns the next minute at which the clock starts or stops, or an excuse's condition changes.
+fn Terms.next_change(self, minute: Minute) -> Minute {
+  require minute < @call.to
+  claim minute < result <= @call.to
+  claim not (minute < @start < result) and not (minute < @stop < result)
+  claim every excuse in @excuses { is_steady(excuse, minute, result) }
+
+  var change = @call.to
+  if minute < @start { change = min(change, @start) }
+  if minute < @stop { change = min(change, @stop) }
+  for at, excuse in @excuses {
+    invariant minute < change <= @call.to
+    invariant not (minute < @start < change) and not (minute < @stop < change)
+    invariant every done in @excuses[..at] { is_steady(done, minute, change) }
+
+    change = excuse.periods.next_change(minute, change)
+  }
+
+  change
+}
+
+// Returns a stretch from this minute in which nothing can change, though the next may match it.
+fn Terms.step(self, minute: Minute, used: Length) -> Stretch {
+  proved require @call.from <= minute < @call.to and used == used_before(self, minute)
+  claim minute == result.span.from < result.span.to <= @call.to
+  claim is_right_throughout(self, result)
+  claim used + result.counted() == used_before(self, result.span.to)
+
+  ruling = @ruling_at(minute, used)
+  var to = @next_change(minute)
+  if ruling.verdict is :laytime { to = min(to, minute + (@allowance - used)) }
+
+  proof ruling_lasts(self, ruling, minute, to)
+  Stretch { span: Span { from: minute, to }, ruling }
+}
+
+pub fn count(terms: Terms) -> Timesheet {
+  // Every minute of the call is in exactly one stretch.
+  claim tiles(result.stretches, terms.call.from, terms.call.to)
+
+  // Each stretch says of each of its minutes just what the clauses do.
+  claim every stretch in result.stretches { is_right_throughout(terms, stretch) }
+
+  // Time is split only where an answer changes.
+  claim has_no_needless_split(result.stretches)
+
+  // The counted stretches add up to the total, which is the number of minutes that count.
+  claim result.counted == result.stretches.sum(stretch => stretch.counted())
+  claim result.counted == used_before(terms, terms.call.to)
+
+  var stretches = List<Stretch>(), minute = terms.call.from, used: Length = 0
+  while minute < terms.call.to {
+    invariant terms.call.from <= minute <= terms.call.to
+    invariant tiles(stretches, terms.call.from, minute)
+    invariant every stretch in stretches { is_right_throughout(terms, stretch) }
+    invariant has_no_needless_split(stretches)
+    invariant used == stretches.sum(stretch => stretch.counted())
+    invariant used == used_before(terms, minute)
+
+    next = terms.step(minute, used)
+    minute = next.span.to
+    used += next.counted()
+    if stretches.last() is some(last) and last.ruling == next.ruling {
+      stretches[stretches.size - 1].span.to = minute
+    } else {
+      stretches.push(next)
+    }
+  }
+
+  Timesheet { stretches, counted: used }
+}
+
+// The stretches run from `from` to `to`, each beginning where the one before it ends.
+pub spec fn tiles(stretches: [Stretch], from: Int, to: Int) -> Bool {
+  if stretches.size == 0 { return from == to }
+  stretches[0].span.from == from
+    and stretches[stretches.size - 1].span.to == to
+    and (every stretch in stretches { stretch.span.from < stretch.span.to })
+    and every i in 1..stretches.size { stretches[i - 1].span.to == stretches[i].span.from }
+}
+
+pub spec fn has_no_needless_split(stretches: [Stretch]) -> Bool {
+  every i in 1..stretches.size { stretches[i - 1].ruling != stretches[i].ruling }
+}
+
+spec fn is_steady(excuse: Excuse, from: Int, to: Int) -> Bool {
+  every minute in from..to {
+    covers(excuse.periods.spans, minute) == covers(excuse.periods.spans, from)
+  }
+}
+
+spec fn answer_of(terms: Terms, excuse: Excuse, minute: Int, used: Int) -> Answer {
+  if minute < terms.start or minute >= terms.stop { return :silent }
+  if not covers(excuse.periods.spans, minute) { return :silent }
+  match excuse.phase {
+    :always => :applies
+    :until_spent => if used < terms.allowance { :applies } else { :lapsed }
+    :once_spent => if used < terms.allowance { :silent } else { :applies }
+  }
+}
+
+spec fn is_excused(terms: Terms, minute: Int, used: Int) -> Bool {
+  any excuse in terms.excuses { answer_of(terms, excuse, minute, used) == :applies }
+}
+
+spec fn counts(terms: Terms, minute: Int, used: Int) -> Bool {
+  terms.start <= minute < terms.stop and not is_excused(terms, minute, used)
+}
+
+// How many minutes of the call have counted before this one.
+pub spec fn used_before(terms: Terms, minute: Int) -> Int {
+  claim 0 <= result <= max(minute - terms.call.from, 0)
+  decreases minute - terms.call.from
+
+  if minute <= terms.call.from { return 0 }
+  used = used_before(terms, minute - 1)
+  if counts(terms, minute - 1, used) { used + 1 } else { used }
+}
+
+spec fn is_right(terms: Terms, ruling: Ruling, minute: Int, used: Int) -> Bool {
+  is_right_verdict = match ruling.verdict {
+    :not_started => minute < terms.start and minute < terms.stop
+    :stopped => minute >= terms.stop
+    :excused => is_excused(terms, minute, used)
+    :laytime => counts(terms, minute, used) and used < terms.allowance
+    :demurrage => counts(terms, minute, used) and used >= terms.allowance
+  }
+
+  is_right_verdict
+    and ruling.answers.size == terms.excuses.size
+    and every i in 0..terms.excuses.size {
+      ruling.answers[i] == answer_of(terms, terms.excuses[i], minute, used)
+    }
+}
+
+pub spec fn is_right_throughout(terms: Terms, stretch: Stretch) -> Bool {
+  every minute in stretch.span.from..stretch.span.to {
+    is_right(terms, stretch.ruling, minute, used_before(terms, minute))
+  }
+}
+
+// A ruling holds for as long as no clause's condition changes and the allowance doesn't run out.
+proof fn ruling_lasts(terms: Terms, ruling: Ruling, from: Int, to: Int) {
+  require terms.call.from <= from <= to
+  require is_right(terms, ruling, from, used_before(terms, from))
+  require not (from < terms.start < to) and not (from < terms.stop < to)
+  require every excuse in terms.excuses { is_steady(excuse, from, to) }
+  require if ruling.verdict is :laytime { used_before(terms, from) + to - from <= terms.allowance }
+  claim every minute in from..to { is_right(terms, ruling, minute, used_before(terms, minute)) }
+  claim used_before(terms, to)
+    == used_before(terms, from)
+      + if ruling.verdict is :laytime | :demurrage { to - from } else { 0 }
+  decreases to - from
+
+  if from < to {
+    ruling_lasts(terms, ruling, from, to - 1)
+    prove every excuse in terms.excuses {
+      answer_of(terms, excuse, to - 1, used_before(terms, to - 1))
+        == answer_of(terms, excuse, from, used_before(terms, from))
+    }
+
+    prove is_right(terms, ruling, to - 1, used_before(terms, to - 1))
+  }
+}
