@@ -2,6 +2,8 @@
 //
 // The spec functions at the end say what the answer is, a minute at a time. The code jumps from one
 // change to the next, and is proved to agree with them on every minute.
+part timesheet_harms
+
 import ./calendar { Length, Minute }
 import ./periods { Periods, Span, covers }
 
@@ -94,6 +96,7 @@ fn Terms.step(self, minute: Minute, used: Length) -> Stretch {
   claim minute == result.span.from < result.span.to <= @call.to
   claim is_right_throughout(self, result)
   claim used + result.counted() == used_before(self, result.span.to)
+  claim min(used, @allowance) + laytime_in(result) == min(used + result.counted(), @allowance)
 
   ruling = @ruling_at(minute, used)
   var to = @next_change(minute)
@@ -117,6 +120,9 @@ pub fn count(terms: Terms) -> Timesheet {
   claim result.counted == result.stretches.sum(stretch => stretch.counted())
   claim result.counted == used_before(terms, terms.call.to)
 
+  // No minute of the allowance is lost to demurrage, and none is given beyond it.
+  claim result.stretches.sum(stretch => laytime_in(stretch)) == min(result.counted, terms.allowance)
+
   var stretches = List<Stretch>(), minute = terms.call.from, used: Length = 0
   while minute < terms.call.to {
     invariant terms.call.from <= minute <= terms.call.to
@@ -125,6 +131,7 @@ pub fn count(terms: Terms) -> Timesheet {
     invariant has_no_needless_split(stretches)
     invariant used == stretches.sum(stretch => stretch.counted())
     invariant used == used_before(terms, minute)
+    invariant stretches.sum(stretch => laytime_in(stretch)) == min(used, terms.allowance)
 
     next = terms.step(minute, used)
     minute = next.span.to
@@ -150,6 +157,10 @@ pub spec fn tiles(stretches: [Stretch], from: Int, to: Int) -> Bool {
 
 pub spec fn has_no_needless_split(stretches: [Stretch]) -> Bool {
   every i in 1..stretches.size { stretches[i - 1].ruling != stretches[i].ruling }
+}
+
+pub spec fn laytime_in(stretch: Stretch) -> Int {
+  if stretch.ruling.verdict is :laytime { stretch.span.to - stretch.span.from } else { 0 }
 }
 
 spec fn is_steady(excuse: Excuse, from: Int, to: Int) -> Bool {

@@ -1,0 +1,60 @@
+// What must never happen to the owner or the charterer, whatever the clauses say. Nothing calls
+// these proofs.
+part of timesheet
+
+// No minute of the call is left off the statement or shown twice, and no other minute is on it.
+pub proof fn each_minute_is_shown_once(terms: Terms, minute: Int) {
+  claim count(terms).stretches.count(stretch => stretch.span.has(minute))
+    == if terms.call.has(minute) { 1 } else { 0 }
+
+  tiles_hold_once(count(terms).stretches, terms.call.from, terms.call.to, minute)
+}
+
+proof fn tiles_hold_once(stretches: [Stretch], from: Int, to: Int, minute: Int) {
+  require tiles(stretches, from, to)
+  claim from <= to
+  claim stretches.count(stretch => stretch.span.has(minute))
+    == if from <= minute < to { 1 } else { 0 }
+
+  if stretches.last() is some(last) {
+    tiles_hold_once(stretches[..stretches.size - 1], from, last.span.from, minute)
+  }
+}
+
+// The second terms differ only in their excuses, and have all of the first's, in any order.
+pub spec fn adds_excuses(first: Terms, second: Terms) -> Bool {
+  first.call == second.call
+    and first.start == second.start
+    and first.stop == second.stop
+    and first.allowance == second.allowance
+    and every excuse in first.excuses { second.excuses.has(excuse) }
+}
+
+// The charterer is never worse off for another excuse, though it moves the end of the allowance.
+pub proof fn another_excuse_never_costs_time(first: Terms, second: Terms) {
+  require adds_excuses(first, second)
+  claim count(second).counted <= count(first).counted
+
+  never_ahead(first, second, first.call.to)
+}
+
+// The owner loses nothing to an excuse that's given twice, and the order of excuses is no matter.
+pub proof fn repeating_an_excuse_changes_nothing(first: Terms, second: Terms) {
+  require adds_excuses(first, second) and adds_excuses(second, first)
+  claim count(second).counted == count(first).counted
+
+  never_ahead(first, second, first.call.to)
+  never_ahead(second, first, first.call.to)
+}
+
+proof fn never_ahead(first: Terms, second: Terms, minute: Int) {
+  require adds_excuses(first, second)
+  claim used_before(second, minute) <= used_before(first, minute)
+  decreases minute - first.call.from
+
+  if minute > first.call.from {
+    never_ahead(first, second, minute - 1)
+    used = used_before(first, minute - 1)
+    prove if is_excused(first, minute - 1, used) { is_excused(second, minute - 1, used) }
+  }
+}
