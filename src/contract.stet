@@ -1,0 +1,36 @@
+// A contract's clauses, as they were written. parser.stet reads them, and apply.stet gives them the
+// times in a log.
+import ./bill { Rate }
+import ./calendar { Length }
+import ./timesheet { Phase }
+
+// A moment is logged with one time, and a period with two.
+pub type EventKind = moment | period
+
+// A set of minutes.
+pub type Condition =
+  | logged(event: Text)
+  | any_of(List<Condition>)
+  | all_of(List<Condition>)
+  | outside(Condition)
+
+// A point in time. If an event is logged more than once, it starts with the first and ends with the
+// last.
+pub type Time = start_of(event: Text) | end_of(event: Text) | after(Length, Time)
+
+pub data Heading { label: Text, title: Text?, line: Int }
+
+pub data Clause<T> { heading: Heading, rule: T }
+
+pub data Exception { condition: Condition, phase: Phase }
+
+pub data Contract {
+  title: Text?,
+  events: Map<Text, EventKind>,
+  allowance: Clause<Length>,
+  demurrage: Clause<Rate>,
+  despatch: Clause<Rate>?,
+  starts: List<Clause<Time>>,
+  stops: List<Clause<Time>>,
+  excuses: List<Clause<Exception>>,
+}

@@ -1,0 +1,110 @@
+// Reads the phrases that clauses are built from: conditions, and points in time.
+import ./contract { Condition, EventKind, Time }
+import ./words { Words }
+
+// This only keeps the parser within its stack. No real clause comes near it.
+const max_nesting = 200
+
+// The words that would be ambiguous as the name of an event.
+const reserved = """
+  title moments periods clause start stop end of at after
+  or and not while unless until once when
+  """
+
+// The names that the contract has declared so far.
+pub data Names { events: Map<Text, EventKind> = Map() }
+
+// Reads a name that's being declared.
+pub fn Names.new_name(self, edit words: Words) -> Text {
+  name = words.peek_word()
+  if name.is_empty() { fail words.expected("a name") }
+  if reserved.words().has(name) {
+    fail words.mistake("'{name}' is a keyword, and can't be a name")
+  }
+
+  if @events.has(name) { fail words.mistake("'{name}' is already declared") }
+  words.skip_word()
+  name
+}
+
+// Reads the name of an event. `what` describes all that could have come here.
+fn Names.event(self, edit words: Words, what: Str) -> Text {
+  name = words.peek_word()
+  if name.is_empty() or reserved.words().has(name) { fail words.expected(what) }
+  if not @events.has(name) {
+    fail words.mistake("'{name}' isn't declared above, among the moments or the periods")
+  }
+
+  words.skip_word()
+  name
+}
+
+// `or` binds tightest, as in English: "rain or snow unless loading or shifting".
+pub fn Names.condition(self, edit words: Words) -> Condition {
+  var parts: List<Condition> = [@alternatives(edit words)]
+  while words.eat("while") { parts.push(@alternatives(edit words)) }
+  if words.eat("unless") {
+    parts.push(:outside(@alternatives(edit words)))
+    if words.peek_word() is "while" | "unless" {
+      fail words.mistake("use parentheses to show how much 'unless' covers")
+    }
+  }
+
+  // Contracts write "Sundays and holidays" for either, and programs write `and` for both at once.
+  if words.peek_word() == "and" {
+    fail words.mistake("'and' is ambiguous: write 'or' for either, or 'while' for both at once")
+  }
+
+  if parts.size == 1 { parts.remove(0) } else { :all_of(parts) }
+}
+
+fn Names.alternatives(self, edit words: Words) -> Condition {
+  var parts: List<Condition> = [@simple_condition(edit words)]
+  while words.eat("or") { parts.push(@simple_condition(edit words)) }
+  if parts.size == 1 { parts.remove(0) } else { :any_of(parts) }
+}
+
+fn Names.simple_condition(self, edit words: Words) -> Condition {
+  max_depth max_nesting
+
+  if words.eat("not") { return :outside(@simple_condition(edit words)) }
+  if words.eat_mark("(") {
+    inner = @condition(edit words)
+    words.insist_on(")")
+    return inner
+  }
+
+  if @events.get(words.peek_word()) == :moment {
+    fail words.mistake("'{words.peek_word()}' is a moment, so no minutes are during it")
+  }
+
+  :logged(@event(edit words, "a condition, such as the name of a period"))
+}
+
+pub fn Names.time(self, edit words: Words) -> Time {
+  max_depth max_nesting
+
+  if not words.peek_figure().is_empty() {
+    delay = words.length()
+    words.insist_on("after")
+    return :after(delay, @time(edit words))
+  }
+
+  if words.eat("start") {
+    words.insist_on("of")
+    return :start_of(@event(edit words, "an event"))
+  }
+
+  if words.eat("end") {
+    words.insist_on("of")
+    return :end_of(@event(edit words, "an event"))
+  }
+
+  // "2 hours after loading" could mean either end of it.
+  name = words.peek_word()
+  if @events.get(name) == :period {
+    fail words.mistake("'{name}' is a period, so write 'start of {name}' or 'end of {name}'")
+  }
+
+  :start_of(@event(edit words, "a time, such as 6 hours after notice"))
+}

@@ -1,0 +1,57 @@
+import ./mistake { Mistake }
+
+fn names() -> Names {
+  Names {
+    events: Map.of_pairs([
+      ("notice", :moment),
+      ("rain", :period),
+      ("snow", :period),
+      ("loading", :period),
+    ]),
+  }
+}
+
+fn condition_in(text: Str) -> Condition {
+  var words = Words.new(text)
+  condition = names().condition(edit words)
+  expect words.is_at_end()
+  condition
+}
+
+fn time_in(text: Str) -> Time {
+  var words = Words.new(text)
+  time = names().time(edit words)
+  expect words.is_at_end()
+  time
+}
+
+expect condition_in("Rain or snow") == :any_of([:logged("rain"), :logged("snow")])
+expect condition_in("rain unless snow") == :all_of([:logged("rain"), :outside(:logged("snow"))])
+expect condition_in("rain or snow while loading") == condition_in("(rain or snow) while loading")
+
+expect condition_in("loading unless rain or snow")
+  == condition_in("loading while not (rain or snow)")
+
+expect condition_in("(".repeat(1000)) fails TooDeep {}
+
+table Unclear | text: Str                        | message: Str {
+  conjunction | "rain and snow"                  | "'and' is ambiguous: write 'or' for either, or 'while' for both at once"
+  reach       | "rain unless snow while loading" | "use parentheses to show how much 'unless' covers"
+  misspelled  | "rian"                           | "'rian' isn't declared above, among the moments or the periods"
+  moment      | "notice"                         | "'notice' is a moment, so no minutes are during it"
+  unclosed    | "(rain"                          | "expected ')', but found the end of the file"
+}
+
+test "an unclear condition is refused" {
+  unclear = each(Unclear.all)
+  expect condition_in(unclear.text) fails Mistake(mistake) and mistake.message == unclear.message
+}
+
+expect time_in("6 hours after notice") == :after(360, :start_of("notice"))
+expect time_in("start of loading") == :start_of("loading")
+expect time_in("end of loading") == :end_of("loading")
+
+expect time_in("2 hours after loading") fails Mistake {
+  message: "'loading' is a period, so write 'start of loading' or 'end of loading'",
+  ..,
+}
