@@ -1,0 +1,145 @@
+// Reads a contract. README.md describes the language.
+import ./bill { Money, Rate }
+import ./calendar { Length }
+import ./contract { Clause, Contract, EventKind, Exception, Heading, Time }
+import ./mistake { Mistake }
+import ./phrases { Names }
+import ./timesheet { Phase }
+import ./words { Words }
+
+// What has been read so far.
+type Draft {
+  title: Text? = none,
+  names: Names = Names {},
+  labels: Set<Text> = Set(),
+  allowance: Clause<Length>? = none,
+  demurrage: Clause<Rate>? = none,
+  despatch: Clause<Rate>? = none,
+  starts: List<Clause<Time>> = [],
+  stops: List<Clause<Time>> = [],
+  excuses: List<Clause<Exception>> = [],
+}
+
+pub fn parse(text: Str) -> Contract {
+  var words = Words.new(text), draft = Draft {}
+  while not words.is_at_end() {
+    draft.read_entry(edit words) catch TooDeep(_) {
+      fail words.mistake("this is nested too deeply")
+    }
+  }
+
+  draft.finish()
+}
+
+fn Draft.read_entry(edit self, edit words: Words) {
+  if words.eat("clause") {
+    @read_clause(edit words)
+  } else if words.eat("moments") {
+    @read_events(edit words, :moment)
+  } else if words.eat("periods") {
+    @read_events(edit words, :period)
+  } else if words.eat("title") {
+    if @title is not none { fail words.mistake("the contract already has a title") }
+    @title = words.quoted() else fail words.expected("a title in double quotes")
+  } else {
+    fail words.expected("'clause', 'moments', 'periods' or 'title'")
+  }
+}
+
+fn Draft.read_events(edit self, edit words: Words, kind: EventKind) {
+  loop {
+    name = @names.new_name(edit words)
+    @names.events[name] = kind
+    if not words.eat_mark(",") { return }
+  }
+}
+
+fn Draft.read_clause(edit self, edit words: Words) {
+  heading = Heading { line: words.line(), label: words.label(), title: words.quoted() }
+  if @labels.has(heading.label) {
+    fail Mistake { line: heading.line, message: "there's already a clause {heading.label}" }
+  }
+
+  @labels.add(heading.label)
+  words.insist_on(":")
+  if words.eat("allow") {
+    set_once(edit @allowance, Clause { heading, rule: words.length() }, "the allowance")
+  } else if words.eat("demurrage") {
+    set_once(edit @demurrage, Clause { heading, rule: read_rate(edit words) }, "demurrage")
+  } else if words.eat("despatch") {
+    set_once(edit @despatch, Clause { heading, rule: read_rate(edit words) }, "despatch")
+  } else if words.eat("start") {
+    @starts.push(Clause { heading, rule: @read_trigger(edit words) })
+  } else if words.eat("stop") {
+    @stops.push(Clause { heading, rule: @read_trigger(edit words) })
+  } else if words.eat("excuse") {
+    condition = @names.condition(edit words)
+    @excuses.push(Clause { heading, rule: Exception { condition, phase: read_phase(edit words) } })
+  } else {
+    fail words.expected("'allow', 'start', 'stop', 'excuse', 'demurrage' or 'despatch'")
+  }
+}
+
+fn set_once<T>(edit slot: Clause<T>?, take clause: Clause<T>, what: Str) {
+  if slot is some(earlier) {
+    message = "clause {earlier.heading.label} already sets {what}"
+    fail Mistake { line: clause.heading.line, message }
+  }
+
+  slot = clause
+}
+
+fn Draft.read_trigger(self, edit words: Words) -> Time {
+  _ = words.eat("at")
+  @names.time(edit words)
+}
+
+fn read_phase(edit words: Words) -> Phase {
+  phase: Phase = if words.eat("until") {
+    :until_spent
+  } else if words.eat("once") {
+    :once_spent
+  } else {
+    return :always
+  }
+
+  words.insist_on("the allowance is spent")
+  phase
+}
+
+// Reads a rate such as USD 18,000 per day.
+fn read_rate(edit words: Words) -> Rate {
+  currency = words.peek_word().upper_ascii()
+  if currency.size != 3 or not currency.bytes.all(byte => byte.is_letter()) {
+    fail words.expected("a currency's three letters, such as USD")
+  }
+
+  words.skip_word()
+  number = words.number("an amount, such as 18,000.00", max_places: 2)
+  amount = Money.from_decimal(number, :down) else panic("an amount has at most two places")
+  words.insist_on("per")
+  per = words.eat_unit() else fail words.expected("'day' or 'hour'")
+  Rate { currency, amount, per }
+}
+
+fn missing(example: Str) -> Mistake {
+  Mistake { message: "the contract needs a clause such as '{example}'" }
+}
+
+fn Draft.finish(take self) -> Contract {
+  allowance = @allowance else fail missing("allow 72 hours")
+  demurrage = @demurrage else fail missing("demurrage USD 18,000 per day")
+  if @starts.is_empty() { fail missing("start 6 hours after notice") }
+  if @stops.is_empty() { fail missing("stop at end of loading") }
+
+  Contract {
+    title: @title,
+    events: @names.events,
+    allowance,
+    demurrage,
+    despatch: @despatch,
+    starts: @starts,
+    stops: @stops,
+    excuses: @excuses,
+  }
+}

@@ -1,0 +1,65 @@
+// The least that a contract can say. It has six lines.
+pub const basic = """
+  moments notice
+  periods loading, rain
+  clause 1: allow 10 hours
+  clause 2: start 6 hours after notice
+  clause 3: stop at end of loading
+  clause 4: demurrage USD 2,400 per day
+  """
+
+test "each kind of clause is read" {
+  contract = parse("""
+    title "MV Test"
+    {basic}
+    clause 5(a) "Weather": excuse rain
+      until the allowance is spent
+    clause 5(b): excuse not loading once the allowance is spent
+    clause 6: despatch sgd 50.25 per hour
+    """)
+
+  expect contract.title == "MV Test"
+  expect contract.allowance.rule == 600
+  expect contract.demurrage.rule == Rate { currency: "USD", amount: 2400, per: 1440 }
+  expect contract.despatch?.rule == Rate { currency: "SGD", amount: 50.25, per: 60 }
+  expect contract.starts[0].rule == :after(360, :start_of("notice"))
+  expect contract.stops[0].rule == :end_of("loading")
+  expect contract.excuses[0].heading == Heading { label: "5(a)", title: "Weather", line: 8 }
+  expect contract.excuses[0].rule == Exception { condition: :logged("rain"), phase: :until_spent }
+  expect contract.excuses[1].rule.phase == :once_spent
+}
+
+// Returns the complaint about a seventh line.
+pub fn complaint_about(line: Str) -> Text {
+  _ = parse("{basic}\n{line}") catch mistake {
+    expect mistake.line == 7
+    return mistake.message
+  }
+
+  "no complaint"
+}
+
+expect complaint_about("clause 4: excuse rain") == "there's already a clause 4"
+expect complaint_about("clause 5: allow 1 day") == "clause 1 already sets the allowance"
+expect complaint_about("moments Rain") == "'rain' is already declared"
+expect complaint_about("periods end") == "'end' is a keyword, and can't be a name"
+expect complaint_about("clause 5 excuse rain") == "expected ':', but found 'excuse'"
+
+expect complaint_about("clause 5: despatch USD 9.000 per day")
+  == "9.000 has more than 2 decimal places"
+
+expect complaint_about("clause 5: despatch 9000 per day")
+  == "expected a currency's three letters, such as USD, but found '9000'"
+
+expect complaint_about("clause 5: excuse rain until loading")
+  == "expected 'the allowance is spent', but found 'loading'"
+
+expect complaint_about("clause 5: excuse rain loading").ends_with("but found 'loading'")
+expect complaint_about("clause 5: excuse {"not ".repeat(1000)} rain") == "this is nested too deeply"
+
+test "a contract can't leave out a clause that the bill needs" {
+  var lines = basic.lines()
+  _ = lines.remove(each(2..6))
+  expect parse(lines.join("\n")) fails Mistake { line: none, message }
+    and message.starts_with("the contract needs")
+}
