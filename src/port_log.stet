@@ -1,0 +1,92 @@
+// Reads a port log, which is CSV with the columns event, from and to. Rows may be in any order, and
+// other columns, such as remarks, are ignored.
+import csv
+import ./calendar { Minute }
+import ./contract { EventKind }
+import ./mistake { Mistake }
+import ./periods { Span }
+import ./words { name_key }
+
+// The rows of each event that was logged. A moment's span is empty.
+pub data PortLog { rows: Map<Text, List<Span>> }
+
+type Columns { event: Size, from: Size, to: Size }
+
+pub fn parse(text: Str, events: Map<Text, EventKind>) -> PortLog {
+  read_rows(text, events) catch csv.ParseError(e) {
+    fail Mistake { line: e.line, message: "{e.kind.message()}" }
+  }
+}
+
+fn read_rows(text: Str, events: Map<Text, EventKind>) -> PortLog {
+  var reader = csv.named_reader(text, ',')
+  reader.rename_columns(name => name_key(name))
+  columns = Columns {
+    event: column(reader.names, "event"),
+    from: column(reader.names, "from"),
+    to: column(reader.names, "to"),
+  }
+
+  var rows = Map<Text, List<Span>>()
+  while reader.next() {
+    // A spreadsheet saves an empty row as its commas.
+    if reader.row.all(cell => cell.is_blank()) { continue }
+
+    (name, span) = read_row(reader.row, columns, events) catch mistake {
+      fail Mistake { line: reader.line, message: mistake.message }
+    }
+
+    rows.get_or_insert(name, []).push(span)
+  }
+
+  PortLog { rows }
+}
+
+fn column(names: [Text], name: Str) -> Size {
+  names.find(name) else fail Mistake {
+    line: 1,
+    message: "the first row has to name the columns event, from and to, and '{name}' is missing",
+  }
+}
+
+fn read_row(row: [Text], columns: Columns, events: Map<Text, EventKind>) -> (Text, Span) {
+  name = name_key(row[columns.event])
+  if name.is_empty() { fail Mistake { message: "this row names no event" } }
+
+  // To skip an unknown event would be to bill for the rain that someone misspelled.
+  kind = events.get(name)
+    else fail Mistake { message: "'{name}' isn't among the contract's moments or periods" }
+
+  from = read_time(row[columns.from], "from")
+  has_end = not row[columns.to].is_blank()
+  to = if has_end { read_time(row[columns.to], "to") } else { from }
+  match kind {
+    :moment => if to != from {
+      fail Mistake { message: "'{name}' is a moment, so leave its 'to' empty" }
+    }
+    :period => {
+      if not has_end {
+        fail Mistake { message: "'{name}' is a period, so it needs a 'to'" }
+      }
+
+      if to < from { fail Mistake { message: "'{name}' ends before it begins" } }
+    }
+  }
+
+  (name, Span { from, to })
+}
+
+fn read_time(cell: Str, column_name: Str) -> Minute {
+  calendar.parse(cell.trim()) else fail Mistake {
+    message: "'{column_name}' has to be a time such as 2027-02-04 08:30, but is '{cell}'",
+  }
+}
+
+// Returns the span from an event's earliest start to its latest end, or none if it wasn't logged.
+pub fn PortLog.extent(self, event: Str) -> Span? { extent_of(try @rows.get(event)) }
+
+pub fn extent_of(spans: [Span]) -> Span? {
+  from = try spans.map(span => span.from).min()
+  to = try spans.map(span => span.to).max()
+  Span { from, to }
+}

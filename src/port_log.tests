@@ -1,0 +1,49 @@
+fn read(text: Str) -> PortLog {
+  parse(text, Map.of_pairs([("notice", EventKind.moment), ("heavy-rain", EventKind.period)]))
+}
+
+test "a log is read as a spreadsheet saves it" {
+  log = read(
+    "\u{feff}Remarks,Event,From,To\r\n"
+      + "\"hatches, closed\",Heavy rain,1970-01-01 03:00,1970-01-01 04:00\r\n"
+      + ",,,\r\n"
+      + ",NOTICE, 1970-01-01 00:30 ,\r\n"
+      + ",heavy_rain,1970-01-01 01:00,1970-01-01 24:00\r\n"
+  )
+
+  expect log.rows["heavy-rain"] == [Span { from: 180, to: 240 }, Span { from: 60, to: 1440 }]
+  expect log.extent("heavy-rain") == Span { from: 60, to: 1440 }
+  expect log.extent("notice") == Span { from: 30, to: 30 }
+  expect log.extent("loading") is none
+}
+
+// Returns the complaint about a log's only row.
+fn complaint_about(row: Str) -> Text {
+  _ = read("event,from,to\n{row}\n") catch mistake {
+    expect mistake.line == 2
+    return mistake.message
+  }
+
+  "no complaint"
+}
+
+expect complaint_about("hevy rain,2027-02-04 08:00,2027-02-04 09:00")
+  == "'hevy-rain' isn't among the contract's moments or periods"
+
+expect complaint_about(",2027-02-04 08:00,") == "this row names no event"
+
+expect complaint_about("heavy rain,2027-02-04 08:00,")
+  == "'heavy-rain' is a period, so it needs a 'to'"
+
+expect complaint_about("heavy rain,2027-02-04 08:00,2027-02-04 07:59")
+  == "'heavy-rain' ends before it begins"
+
+expect complaint_about("notice,2027-02-04 08:00,2027-02-04 09:00")
+  == "'notice' is a moment, so leave its 'to' empty"
+
+expect complaint_about("notice,4/2/2027 8:00,")
+  == "'from' has to be a time such as 2027-02-04 08:30, but is '4/2/2027 8:00'"
+
+expect complaint_about("notice,2027-02-04 08:00,,extra") != "no complaint"
+expect read("event,start,end\n") fails Mistake { line: 1, .. }
+expect read("") fails Mistake { line: 1, .. }
