@@ -86,3 +86,52 @@ pub fn Periods.next_change(self, minute: Minute, limit: Minute) -> Minute {
   span = @first_ending_after(minute) else return limit
   min(if span.from <= minute { span.to } else { span.from }, limit)
 }
+
+pub fn Periods.union(self, other: Periods) -> Periods {
+  claim every minute: Int {
+    covers(result.spans, minute) == (covers(@spans, minute) or covers(other.spans, minute))
+  }
+
+  Periods.of(@spans + other.spans)
+}
+
+// Returns the minutes of the window that aren't in this set.
+pub fn Periods.gaps(self, window: Span) -> Periods {
+  claim every minute: Int {
+    covers(result.spans, minute) == (window.has(minute) and not covers(@spans, minute))
+  }
+
+  var gaps = List<Span>(), from = window.from
+  for at, span in @spans {
+    invariant window.from <= from <= window.to
+    invariant every done in @spans[..at] { min(done.to, window.to) <= from }
+    invariant from == window.from or (at > 0 and from <= @spans[at - 1].to)
+    invariant every minute: Int {
+      covers(gaps, minute) == (window.from <= minute < from and not covers(@spans, minute))
+    }
+
+    if from < span.from { gaps.push(Span { from, to: min(span.from, window.to) }) }
+    from = span.to.clamp(from, window.to)
+  }
+
+  gaps.push(Span { from, to: window.to })
+  Periods.of(gaps)
+}
+
+// Returns the minutes of the window that are in both sets.
+pub fn Periods.intersection(self, other: Periods, window: Span) -> Periods {
+  claim every minute: Int {
+    covers(result.spans, minute)
+      == (window.has(minute) and covers(@spans, minute) and covers(other.spans, minute))
+  }
+
+  @gaps(window).union(other.gaps(window)).gaps(window)
+}
+
+// Returns the part of a range of minutes that's in this span. It's empty if they don't meet.
+pub fn Span.clip(self, from: Int, to: Int) -> Span {
+  claim every minute: Int { result.has(minute) == (@has(minute) and from <= minute < to) }
+
+  start = from.clamp(@from, @to)
+  Span { from: start, to: to.clamp(start, @to) }
+}

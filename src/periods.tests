@@ -19,3 +19,17 @@ test "a set has just the minutes of its spans" (pairs: List<(Early, Early)>, min
   for later in minute..change { expect periods.has(later) == periods.has(minute) }
   expect change == 20 or periods.has(change) != periods.has(minute)
 }
+
+test "sets combine as their minutes do" (
+  a: List<(Early, Early)>,
+  b: List<(Early, Early)>,
+  minute: Early,
+) {
+  first = Periods.of(spans_of(a))
+  second = Periods.of(spans_of(b))
+  window = Span { from: 2, to: 10 }
+  expect first.union(second).has(minute) == (first.has(minute) or second.has(minute))
+  expect first.gaps(window).has(minute) == (window.has(minute) and not first.has(minute))
+  expect first.intersection(second, window).has(minute)
+    == (window.has(minute) and first.has(minute) and second.has(minute))
+}
