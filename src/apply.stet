@@ -1,0 +1,84 @@
+// Runs a contract's clauses over a log.
+import ./bill { Bill }
+import ./calendar { Minute }
+import ./contract { Clause, Contract, Heading, Time }
+import ./facts { Facts, NeverCame }
+import ./mistake { Mistake }
+import ./periods { Span }
+import ./port_log { PortLog }
+import ./timesheet { Excuse, Terms, Timesheet }
+
+// When the clock starts or stops, and the clause that says so.
+pub data Turn { at: Minute, clause: Heading }
+
+// A start or stop clause that gave no time, and why.
+pub data Unused { clause: Heading, reason: Text }
+
+// Each stretch's answers are in the order of the contract's excuses.
+pub data Outcome { start: Turn, stop: Turn, unused: List<Unused>, sheet: Timesheet, bill: Bill }
+
+// A mistake that this fails with is in the contract, or at least has its line there.
+pub fn apply(contract: Contract, log: PortLog) -> Outcome {
+  facts = Facts { log }
+  var unused = List<Unused>()
+  start = earliest(facts, contract.starts, "starts", edit unused)
+  stop = earliest(facts, contract.stops, "stops", edit unused)
+  call = whole_call(log, start.at, stop.at)
+  excuses = contract.excuses.map(clause => Excuse {
+    periods: facts.periods(clause.rule.condition, call),
+    phase: clause.rule.phase,
+  })
+
+  allowance = contract.allowance.rule
+  sheet = timesheet.count(Terms { call, start: start.at, stop: stop.at, allowance, excuses })
+  owed = bill.settle(
+    sheet.counted,
+    allowance,
+    contract.demurrage.rule,
+    contract.despatch?.rule,
+  ) catch bill.AmountTooLarge(_) {
+    fail Mistake { message: "the amount owed is too large" }
+  }
+
+  Outcome { start, stop, unused, sheet, bill: owed }
+}
+
+// Of the clauses that give a time, the earliest decides, and of those that tie, the first written.
+fn earliest(facts: Facts, clauses: [Clause<Time>], verb: Str, edit unused: List<Unused>) -> Turn {
+  var turns = List<Turn>(), passed_over = List<Unused>()
+  for clause in clauses {
+    at = facts.minute(clause.rule) catch NeverCame { reason } {
+      passed_over.push(Unused { clause: clause.heading, reason })
+      continue
+    }
+
+    turns.push(Turn { at, clause: clause.heading })
+  }
+
+  first = turns.min_by(turn => turn.at) else {
+    reasons = passed_over.map(each => explain(each)).join("; ")
+    fail Mistake { line: clauses[0].heading.line, message: "the clock never {verb}: {reasons}" }
+  }
+
+  unused.append(passed_over)
+  first
+}
+
+pub fn explain(unused: Unused) -> Text {
+  "clause {unused.clause.label} doesn't apply, because {unused.reason}"
+}
+
+// The statement covers all that was logged, and all the time that the clock ran.
+fn whole_call(log: PortLog, start: Minute, stop: Minute) -> Span {
+  claim result.from <= start and result.from <= stop <= result.to
+
+  var from = min(start, stop), to = stop
+  for event, _ in log.rows {
+    if log.extent(event) is some(extent) {
+      from = min(from, extent.from)
+      to = max(to, extent.to)
+    }
+  }
+
+  Span { from, to }
+}

@@ -1,0 +1,61 @@
+import ./parser { basic }
+
+// Under the basic contract, the clock runs for 12 hours, from 08:00 to 20:00.
+const one_day = """
+  event,from,to
+  notice,2027-02-04 02:00,
+  loading,2027-02-04 09:00,2027-02-04 20:00
+  """
+
+fn run(clauses: Str, rows: Str) -> Outcome {
+  contract = parser.parse("{basic}\n{clauses}")
+  apply(contract, port_log.parse("{one_day}\n{rows}", contract.events))
+}
+
+fn hours_counted(clauses: Str, rows: Str) -> Text {
+  calendar.format_hours(run(clauses, rows).sheet.counted)
+}
+
+test "an overrun is billed" {
+  expect run("", "").bill is :demurrage(charge) and charge.minutes == 120 and charge.amount == 200
+}
+
+test "showers that overlap are deducted once" {
+  rain = "rain,2027-02-04 10:00,2027-02-04 12:00\nrain,2027-02-04 11:00,2027-02-04 13:00"
+  expect hours_counted("clause 5: excuse rain", rain) == "9:00"
+}
+
+test "conditions combine" {
+  rain = "rain,2027-02-04 07:00,2027-02-04 09:15"
+  expect hours_counted("clause 5: excuse rain while loading", rain) == "11:45"
+  expect hours_counted("clause 5: excuse rain unless loading", rain) == "11:00"
+  expect hours_counted("clause 5: excuse rain or not loading", rain) == "10:45"
+}
+
+test "rain after the allowance is spent is excused only by a clause that doesn't lapse" {
+  rain = "rain,2027-02-04 18:30,2027-02-04 19:00"
+  expect hours_counted("clause 5: excuse rain", rain) == "11:30"
+  expect hours_counted("clause 5: excuse rain until the allowance is spent", rain) == "12:00"
+}
+
+test "the earliest start wins, and the first written of two that tie" {
+  expect run("clause 5: start at start of loading", "").start.clause.label == "2"
+  expect run("clause 5: start 360 minutes after notice", "").start.clause.label == "2"
+  expect run("clause 5: start 359 minutes after notice", "").start.clause.label == "5"
+}
+
+test "a clause whose event wasn't logged is passed over, and reported" {
+  outcome = run("clause 5: stop at start of rain", "")
+  expect outcome.stop.clause.label == "3"
+  expect outcome.unused.map(each => explain(each))
+    == ["clause 5 doesn't apply, because the log has no 'rain'"]
+}
+
+test "there's no bill if the clock never stops" {
+  contract = parser.parse(basic)
+  log = port_log.parse("event,from,to\nnotice,2027-02-04 02:00,", contract.events)
+  expect apply(contract, log) fails Mistake {
+    line: 5,
+    message: "the clock never stops: clause 3 doesn't apply, because the log has no 'loading'",
+  }
+}

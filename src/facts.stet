@@ -1,0 +1,40 @@
+// Works out when a contract's conditions held, and when its times fell, in one port call.
+import ./calendar { Minute }
+import ./contract { Condition, Time }
+import ./periods { Periods, Span }
+import ./port_log { PortLog }
+
+pub data Facts { log: read PortLog }
+
+// A time that never came in this call. The reason completes "The clause doesn't apply, because".
+pub data NeverCame { reason: Text }
+
+// Returns the minutes of the window in which the condition holds.
+pub fn Facts.periods(self, condition: Condition, window: Span) -> Periods {
+  match condition {
+    :logged(event) => {
+      rows = @log.rows.get(event) else return Periods.of([])
+      Periods.of(rows.map(row => window.clip(row.from, row.to)))
+    }
+    :any_of(parts) => Periods.of(parts.flat_map(part => @periods(part, window).spans))
+    :all_of(parts) => {
+      var common = Periods.of([window])
+      for part in parts { common = common.intersection(@periods(part, window), window) }
+      common
+    }
+    :outside(inner) => @periods(inner, window).gaps(window)
+  }
+}
+
+pub fn Facts.minute(self, time: Time) -> Minute {
+  match time {
+    :start_of(event) => @extent(event).from
+    :end_of(event) => @extent(event).to
+    :after(delay, earlier) => Minute.of(@minute(earlier) + delay)
+      else fail NeverCame { reason: "its time is after the year 9999" }
+  }
+}
+
+fn Facts.extent(self, event: Str) -> Span {
+  @log.extent(event) else fail NeverCame { reason: "the log has no '{event}'" }
+}
