@@ -1,22 +1,28 @@
 // A contract's clauses, as they were written. parser.stet reads them, and apply.stet gives them the
 // times in a log.
 import ./bill { Rate }
-import ./calendar { Length }
+import ./calendar { Length, Minute }
+import ./periods { Span }
 import ./timesheet { Phase }
 
 // A moment is logged with one time, and a period with two.
 pub type EventKind = moment | period
 
+// The minutes in a day or a week.
+pub type Cycle = Int where calendar.day <= it <= calendar.week
+
 // A set of minutes.
 pub type Condition =
   | logged(event: Text)
+  | between(Span)
+  | repeating(cycle: Cycle, offset: Length, length: Length)  // One begins at the minute `offset`.
   | any_of(List<Condition>)
   | all_of(List<Condition>)
   | outside(Condition)
 
 // A point in time. If an event is logged more than once, it starts with the first and ends with the
 // last.
-pub type Time = start_of(event: Text) | end_of(event: Text) | after(Length, Time)
+pub type Time = start_of(event: Text) | end_of(event: Text) | fixed(Minute) | after(Length, Time)
 
 pub data Heading { label: Text, title: Text?, line: Int }
 

@@ -1,6 +1,6 @@
 // Works out when a contract's conditions held, and when its times fell, in one port call.
-import ./calendar { Minute }
-import ./contract { Condition, Time }
+import ./calendar { Length, Minute }
+import ./contract { Condition, Cycle, Time }
 import ./periods { Periods, Span }
 import ./port_log { PortLog }
 
@@ -16,6 +16,8 @@ pub fn Facts.periods(self, condition: Condition, window: Span) -> Periods {
       rows = @log.rows.get(event) else return Periods.of([])
       Periods.of(rows.map(row => window.clip(row.from, row.to)))
     }
+    :between(span) => Periods.of([window.clip(span.from, span.to)])
+    :repeating(cycle, offset, length) => repeats(cycle, offset, length, window)
     :any_of(parts) => Periods.of(parts.flat_map(part => @periods(part, window).spans))
     :all_of(parts) => {
       var common = Periods.of([window])
@@ -26,10 +28,22 @@ pub fn Facts.periods(self, condition: Condition, window: Span) -> Periods {
   }
 }
 
+fn repeats(cycle: Cycle, offset: Length, length: Length, window: Span) -> Periods {
+  // The latest that begins by the start of the window. None is longer than a cycle.
+  var from = window.from - (window.from - offset).floor_mod(cycle), spans = List<Span>()
+  while from < window.to {
+    spans.push(window.clip(from, from + length))
+    from += cycle
+  }
+
+  Periods.of(spans)
+}
+
 pub fn Facts.minute(self, time: Time) -> Minute {
   match time {
     :start_of(event) => @extent(event).from
     :end_of(event) => @extent(event).to
+    :fixed(at) => at
     :after(delay, earlier) => Minute.of(@minute(earlier) + delay)
       else fail NeverCame { reason: "its time is after the year 9999" }
   }

@@ -1,5 +1,6 @@
 // Reads the phrases that clauses are built from: conditions, and points in time.
 import ./contract { Condition, EventKind, Time }
+import ./dates
 import ./words { Words }
 
 // This only keeps the parser within its stack. No real clause comes near it.
@@ -7,9 +8,13 @@ const max_nesting = 200
 
 // The words that would be ambiguous as the name of an event.
 const reserved = """
-  title moments periods clause start stop end of at after
+  title moments periods clause start stop end of at after to
   or and not while unless until once when
   """
+
+fn is_reserved(word: Str) -> Bool {
+  reserved.words().has(word) or dates.weekday_number(word) is not none
+}
 
 // The names that the contract has declared so far.
 pub data Names { events: Map<Text, EventKind> = Map() }
@@ -18,7 +23,7 @@ pub data Names { events: Map<Text, EventKind> = Map() }
 pub fn Names.new_name(self, edit words: Words) -> Text {
   name = words.peek_word()
   if name.is_empty() { fail words.expected("a name") }
-  if reserved.words().has(name) {
+  if is_reserved(name) {
     fail words.mistake("'{name}' is a keyword, and can't be a name")
   }
 
@@ -30,7 +35,7 @@ pub fn Names.new_name(self, edit words: Words) -> Text {
 // Reads the name of an event. `what` describes all that could have come here.
 fn Names.event(self, edit words: Words, what: Str) -> Text {
   name = words.peek_word()
-  if name.is_empty() or reserved.words().has(name) { fail words.expected(what) }
+  if name.is_empty() or is_reserved(name) { fail words.expected(what) }
   if not @events.has(name) {
     fail words.mistake("'{name}' isn't declared above, among the moments or the periods")
   }
@@ -74,6 +79,7 @@ fn Names.simple_condition(self, edit words: Words) -> Condition {
     return inner
   }
 
+  if dates.condition(edit words) is some(on_calendar) { return on_calendar }
   if @events.get(words.peek_word()) == :moment {
     fail words.mistake("'{words.peek_word()}' is a moment, so no minutes are during it")
   }
@@ -84,6 +90,7 @@ fn Names.simple_condition(self, edit words: Words) -> Condition {
 pub fn Names.time(self, edit words: Words) -> Time {
   max_depth max_nesting
 
+  if dates.is_date_next(words) { return :fixed(dates.date_and_time(edit words)) }
   if not words.peek_figure().is_empty() {
     delay = words.length()
     words.insist_on("after")
