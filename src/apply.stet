@@ -19,7 +19,7 @@ pub data Outcome { start: Turn, stop: Turn, unused: List<Unused>, sheet: Timeshe
 
 // A mistake that this fails with is in the contract, or at least has its line there.
 pub fn apply(contract: Contract, log: PortLog) -> Outcome {
-  facts = Facts { log }
+  facts = Facts { definitions: contract.definitions, log }
   var unused = List<Unused>()
   start = earliest(facts, contract.starts, "starts", edit unused)
   stop = earliest(facts, contract.stops, "stops", edit unused)

@@ -59,3 +59,12 @@ test "there's no bill if the clock never stops" {
     message: "the clock never stops: clause 3 doesn't apply, because the log has no 'loading'",
   }
 }
+
+test "a definition stands for its whole condition" {
+  clauses = """
+    define meal = 12:00 to 13:00 or 18:00 to 18:30
+    define wet-meal = meal while rain
+    clause 5: excuse wet-meal
+    """
+  expect hours_counted(clauses, "rain,2027-02-04 12:45,2027-02-04 19:00") == "11:15"
+}

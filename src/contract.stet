@@ -16,6 +16,7 @@ pub type Condition =
   | logged(event: Text)
   | between(Span)
   | repeating(cycle: Cycle, offset: Length, length: Length)  // One begins at the minute `offset`.
+  | defined(name: Text)
   | any_of(List<Condition>)
   | all_of(List<Condition>)
   | outside(Condition)
@@ -33,6 +34,7 @@ pub data Exception { condition: Condition, phase: Phase }
 pub data Contract {
   title: Text?,
   events: Map<Text, EventKind>,
+  definitions: Map<Text, Condition>,
   allowance: Clause<Length>,
   demurrage: Clause<Rate>,
   despatch: Clause<Rate>?,

@@ -4,7 +4,7 @@ import ./contract { Condition, Cycle, Time }
 import ./periods { Periods, Span }
 import ./port_log { PortLog }
 
-pub data Facts { log: read PortLog }
+pub data Facts { definitions: read Map<Text, Condition>, log: read PortLog }
 
 // A time that never came in this call. The reason completes "The clause doesn't apply, because".
 pub data NeverCame { reason: Text }
@@ -18,6 +18,7 @@ pub fn Facts.periods(self, condition: Condition, window: Span) -> Periods {
     }
     :between(span) => Periods.of([window.clip(span.from, span.to)])
     :repeating(cycle, offset, length) => repeats(cycle, offset, length, window)
+    :defined(name) => @periods(@definitions[name], window)
     :any_of(parts) => Periods.of(parts.flat_map(part => @periods(part, window).spans))
     :all_of(parts) => {
       var common = Periods.of([window])

@@ -6,7 +6,10 @@ fn spells(condition: Str, rows: Str = "") -> Text {
   log = port_log.parse("event,from,to\n{rows}", contract.events)
   from = calendar.parse_date("2027-02-01") else panic("that's a date")
   window = Span { from, to: from + calendar.week }
-  periods = Facts { log }.periods(contract.excuses[0].rule.condition, window)
+  periods = Facts { definitions: contract.definitions, log }.periods(
+    contract.excuses[0].rule.condition,
+    window,
+  )
   periods.spans.map(span => "{day_and_time(span.from)} to {day_and_time(span.to)}").join(", ")
 }
 
@@ -15,7 +18,7 @@ fn day_and_time(at: Minute) -> Text { calendar.format(at).trim_prefix("2027-02-"
 fn time_of(time: Str, rows: Str = "") -> Text {
   contract = parser.parse("{basic}\nclause 5: stop at {time}")
   log = port_log.parse("event,from,to\n{rows}", contract.events)
-  day_and_time(Facts { log }.minute(contract.stops[1].rule))
+  day_and_time(Facts { definitions: contract.definitions, log }.minute(contract.stops[1].rule))
 }
 
 expect spells("Sundays") == "07 00:00 to 08 00:00"

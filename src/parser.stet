@@ -38,11 +38,13 @@ fn Draft.read_entry(edit self, edit words: Words) {
     @read_events(edit words, :moment)
   } else if words.eat("periods") {
     @read_events(edit words, :period)
+  } else if words.eat("define") {
+    @read_definition(edit words)
   } else if words.eat("title") {
     if @title is not none { fail words.mistake("the contract already has a title") }
     @title = words.quoted() else fail words.expected("a title in double quotes")
   } else {
-    fail words.expected("'clause', 'moments', 'periods' or 'title'")
+    fail words.expected("'clause', 'define', 'moments', 'periods' or 'title'")
   }
 }
 
@@ -52,6 +54,14 @@ fn Draft.read_events(edit self, edit words: Words, kind: EventKind) {
     @names.events[name] = kind
     if not words.eat_mark(",") { return }
   }
+}
+
+// A name is only known after its definition, so none can refer to itself.
+fn Draft.read_definition(edit self, edit words: Words) {
+  name = @names.new_name(edit words)
+  words.insist_on("=")
+  condition = @names.condition(edit words)
+  @names.definitions[name] = condition
 }
 
 fn Draft.read_clause(edit self, edit words: Words) {
@@ -135,6 +145,7 @@ fn Draft.finish(take self) -> Contract {
   Contract {
     title: @title,
     events: @names.events,
+    definitions: @names.definitions,
     allowance,
     demurrage,
     despatch: @despatch,

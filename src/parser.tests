@@ -42,6 +42,12 @@ pub fn complaint_about(line: Str) -> Text {
 expect complaint_about("clause 4: excuse rain") == "there's already a clause 4"
 expect complaint_about("clause 5: allow 1 day") == "clause 1 already sets the allowance"
 expect complaint_about("moments Rain") == "'rain' is already declared"
+expect complaint_about("define wet = rain or wet") == "'wet' isn't declared above"
+expect complaint_about("define wet = rain periods wet") == "'wet' is already declared"
+
+expect complaint_about("define wet = rain clause 5: stop at end of wet")
+  == "'wet' is a condition, and not an event"
+
 expect complaint_about("periods end") == "'end' is a keyword, and can't be a name"
 expect complaint_about("clause 5 excuse rain") == "expected ':', but found 'excuse'"
 

@@ -8,7 +8,7 @@ const max_nesting = 200
 
 // The words that would be ambiguous as the name of an event.
 const reserved = """
-  title moments periods clause start stop end of at after to
+  title moments periods define clause start stop end of at after to
   or and not while unless until once when
   """
 
@@ -17,7 +17,7 @@ fn is_reserved(word: Str) -> Bool {
 }
 
 // The names that the contract has declared so far.
-pub data Names { events: Map<Text, EventKind> = Map() }
+pub data Names { events: Map<Text, EventKind> = Map(), definitions: Map<Text, Condition> = Map() }
 
 // Reads a name that's being declared.
 pub fn Names.new_name(self, edit words: Words) -> Text {
@@ -27,7 +27,10 @@ pub fn Names.new_name(self, edit words: Words) -> Text {
     fail words.mistake("'{name}' is a keyword, and can't be a name")
   }
 
-  if @events.has(name) { fail words.mistake("'{name}' is already declared") }
+  if @events.has(name) or @definitions.has(name) {
+    fail words.mistake("'{name}' is already declared")
+  }
+
   words.skip_word()
   name
 }
@@ -36,9 +39,11 @@ pub fn Names.new_name(self, edit words: Words) -> Text {
 fn Names.event(self, edit words: Words, what: Str) -> Text {
   name = words.peek_word()
   if name.is_empty() or is_reserved(name) { fail words.expected(what) }
-  if not @events.has(name) {
-    fail words.mistake("'{name}' isn't declared above, among the moments or the periods")
+  if @definitions.has(name) {
+    fail words.mistake("'{name}' is a condition, and not an event")
   }
+
+  if not @events.has(name) { fail words.mistake("'{name}' isn't declared above") }
 
   words.skip_word()
   name
@@ -80,8 +85,15 @@ fn Names.simple_condition(self, edit words: Words) -> Condition {
   }
 
   if dates.condition(edit words) is some(on_calendar) { return on_calendar }
-  if @events.get(words.peek_word()) == :moment {
-    fail words.mistake("'{words.peek_word()}' is a moment, so no minutes are during it")
+
+  name = words.peek_word()
+  if @definitions.has(name) {
+    words.skip_word()
+    return :defined(name)
+  }
+
+  if @events.get(name) == :moment {
+    fail words.mistake("'{name}' is a moment, so no minutes are during it")
   }
 
   :logged(@event(edit words, "a condition, such as the name of a period"))

@@ -37,7 +37,7 @@ expect condition_in("(".repeat(1000)) fails TooDeep {}
 table Unclear | text: Str                        | message: Str {
   conjunction | "rain and snow"                  | "'and' is ambiguous: write 'or' for either, or 'while' for both at once"
   reach       | "rain unless snow while loading" | "use parentheses to show how much 'unless' covers"
-  misspelled  | "rian"                           | "'rian' isn't declared above, among the moments or the periods"
+  misspelled  | "rian"                           | "'rian' isn't declared above"
   moment      | "notice"                         | "'notice' is a moment, so no minutes are during it"
   unclosed    | "(rain"                          | "expected ')', but found the end of the file"
 }
