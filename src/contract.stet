@@ -20,6 +20,11 @@ pub type Condition =
   | any_of(List<Condition>)
   | all_of(List<Condition>)
   | outside(Condition)
+  | per_spell(SpellPart, Length, Condition)
+
+// A spell is an unbroken run of minutes in which a condition holds. Each of these takes a length
+// of time from every spell, or from beside it. `whole` takes the spells that are at least so long.
+pub type SpellPart = before | opening | whole | after
 
 // A point in time. If an event is logged more than once, it starts with the first and ends with the
 // last.

@@ -1,8 +1,10 @@
 // Works out when a contract's conditions held, and when its times fell, in one port call.
 import ./calendar { Length, Minute }
-import ./contract { Condition, Cycle, Time }
+import ./contract { Condition, Cycle, SpellPart, Time }
 import ./periods { Periods, Span }
 import ./port_log { PortLog }
+
+const all_time = Span { from: calendar.first_minute, to: calendar.last_minute }
 
 pub data Facts { definitions: read Map<Text, Condition>, log: read PortLog }
 
@@ -26,6 +28,22 @@ pub fn Facts.periods(self, condition: Condition, window: Span) -> Periods {
       common
     }
     :outside(inner) => @periods(inner, window).gaps(window)
+    :per_spell(part, length, inner) => {
+      // Spells outside the window can reach into it. Those that are cut off this far away either
+      // can't, or are known to be long enough.
+      wider = all_time.clip(window.from - length, window.to + length)
+      spells = @periods(inner, wider).spans
+      Periods.of(spells.filter_map(spell => part_of(spell, part, length, window)))
+    }
+  }
+}
+
+fn part_of(spell: Span, part: SpellPart, length: Length, window: Span) -> Span? {
+  match part {
+    :before => window.clip(spell.from - length, spell.from)
+    :opening => window.clip(spell.from, min(spell.from + length, spell.to))
+    :whole => if spell.length() >= length { window.clip(spell.from, spell.to) } else { none }
+    :after => window.clip(spell.to, spell.to + length)
   }
 }
 

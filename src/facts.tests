@@ -53,3 +53,30 @@ expect complaint_about("clause 5: excuse Friday 17:00 to 20:00")
 
 expect complaint_about("clause 5: excuse 17:00 to 25:00")
   == "expected a time of day, such as 08:00, but found '25:00'"
+
+// The first two rows touch, and so are one spell.
+const showers = """
+  rain,2027-02-02 10:00,2027-02-02 10:20
+  rain,2027-02-02 10:20,2027-02-02 11:00
+  rain,2027-02-03 10:00,2027-02-03 10:59
+  """
+
+expect spells("rain lasting at least 1 hour", showers) == "02 10:00 to 02 11:00"
+
+expect spells("first 30 minutes of each rain", showers)
+  == "02 10:00 to 02 10:30, 03 10:00 to 03 10:30"
+
+expect spells("first 2 hours of each rain", showers) == spells("rain", showers)
+
+expect spells("7 hours before Wednesday or 8 hours after Wednesday")
+  == "02 17:00 to 03 00:00, 04 00:00 to 04 08:00"
+
+// These depend on spells that begin or end outside the week.
+expect spells("8 hours after Sunday") == "01 00:00 to 01 08:00"
+expect spells("7 hours before Monday") == "07 17:00 to 08 00:00"
+
+expect spells("first 25 hours of each Sunday to Tuesday")
+  == "01 00:00 to 01 01:00, 07 00:00 to 08 00:00"
+
+expect spells("Sunday to Monday lasting at least 2 days")
+  == "01 00:00 to 02 00:00, 07 00:00 to 08 00:00"

@@ -1,6 +1,7 @@
 // Reads the phrases that clauses are built from: conditions, and points in time.
 import ./contract { Condition, EventKind, Time }
 import ./dates
+import ./mistake { Mistake }
 import ./words { Words }
 
 // This only keeps the parser within its stack. No real clause comes near it.
@@ -9,7 +10,7 @@ const max_nesting = 200
 // The words that would be ambiguous as the name of an event.
 const reserved = """
   title moments periods define clause start stop end of at after to
-  or and not while unless until once when
+  or and not while unless until once first before lasting
   """
 
 fn is_reserved(word: Str) -> Bool {
@@ -55,9 +56,7 @@ pub fn Names.condition(self, edit words: Words) -> Condition {
   while words.eat("while") { parts.push(@alternatives(edit words)) }
   if words.eat("unless") {
     parts.push(:outside(@alternatives(edit words)))
-    if words.peek_word() is "while" | "unless" {
-      fail words.mistake("use parentheses to show how much 'unless' covers")
-    }
+    if words.peek_word() is "while" | "unless" { fail unclear_reach(words, "unless") }
   }
 
   // Contracts write "Sundays and holidays" for either, and programs write `and` for both at once.
@@ -68,10 +67,36 @@ pub fn Names.condition(self, edit words: Words) -> Condition {
   if parts.size == 1 { parts.remove(0) } else { :all_of(parts) }
 }
 
+// A reader could take "not Sunday or holiday" or "rain or snow lasting at least 1 hour" either way,
+// so both need parentheses.
 fn Names.alternatives(self, edit words: Words) -> Condition {
-  var parts: List<Condition> = [@simple_condition(edit words)]
-  while words.eat("or") { parts.push(@simple_condition(edit words)) }
-  if parts.size == 1 { parts.remove(0) } else { :any_of(parts) }
+  var parts = List<Condition>(), follows_prefix = false
+  loop {
+    has_prefix = words.peek_word() is "not" | "first" or is_length_next(words)
+    if follows_prefix and not has_prefix { fail unclear_reach(words, "or") }
+    follows_prefix = has_prefix
+    parts.push(@simple_condition(edit words))
+    if not words.eat("or") { break }
+  }
+
+  if words.peek_word() != "lasting" {
+    return if parts.size == 1 { parts.remove(0) } else { :any_of(parts) }
+  }
+
+  if parts.size > 1 or follows_prefix { fail unclear_reach(words, "lasting") }
+  words.insist_on("lasting at least")
+  length = words.length()
+  if words.peek_word() == "or" { fail unclear_reach(words, "or") }
+  :per_spell(:whole, length, parts.remove(0))
+}
+
+fn unclear_reach(words: Words, keyword: Str) -> Mistake {
+  words.mistake("use parentheses to show how much '{keyword}' covers")
+}
+
+fn is_length_next(words: Words) -> Bool {
+  figure = words.peek_figure()
+  not figure.is_empty() and not figure.has('-') and not figure.has(':')
 }
 
 fn Names.simple_condition(self, edit words: Words) -> Condition {
@@ -82,6 +107,25 @@ fn Names.simple_condition(self, edit words: Words) -> Condition {
     inner = @condition(edit words)
     words.insist_on(")")
     return inner
+  }
+
+  if words.eat("first") {
+    length = words.length()
+    words.insist_on("of each")
+    return :per_spell(:opening, length, @simple_condition(edit words))
+  }
+
+  if is_length_next(words) {
+    length = words.length()
+    if words.eat("before") {
+      return :per_spell(:before, length, @simple_condition(edit words))
+    }
+
+    if words.eat("after") {
+      return :per_spell(:after, length, @simple_condition(edit words))
+    }
+
+    fail words.expected("'before' or 'after'")
   }
 
   if dates.condition(edit words) is some(on_calendar) { return on_calendar }
@@ -103,7 +147,7 @@ pub fn Names.time(self, edit words: Words) -> Time {
   max_depth max_nesting
 
   if dates.is_date_next(words) { return :fixed(dates.date_and_time(edit words)) }
-  if not words.peek_figure().is_empty() {
+  if is_length_next(words) {
     delay = words.length()
     words.insist_on("after")
     return :after(delay, @time(edit words))

@@ -1,5 +1,3 @@
-import ./mistake { Mistake }
-
 fn names() -> Names {
   Names {
     events: Map.of_pairs([
@@ -54,4 +52,18 @@ expect time_in("end of loading") == :end_of("loading")
 expect time_in("2 hours after loading") fails Mistake {
   message: "'loading' is a period, so write 'start of loading' or 'end of loading'",
   ..,
+}
+
+test "a phrase that could cover more or less of an 'or' needs parentheses" {
+  text = each(
+    "not rain or snow",
+    "2 hours after rain or snow",
+    "first 2 hours of each rain or snow",
+    "rain or snow lasting at least 1 hour",
+    "rain lasting at least 1 hour or snow",
+    "not rain lasting at least 1 hour",
+  )
+
+  expect condition_in(text) fails Mistake(mistake)
+    and mistake.message.starts_with("use parentheses")
 }
