@@ -28,7 +28,14 @@ pub type SpellPart = before | opening | whole | after
 
 // A point in time. If an event is logged more than once, it starts with the first and ends with the
 // last.
-pub type Time = start_of(event: Text) | end_of(event: Text) | fixed(Minute) | after(Length, Time)
+pub type Time =
+  | start_of(event: Text)
+  | end_of(event: Text)
+  | fixed(Minute)
+  | after(Length, Time)
+  | next(Condition, from: Time)
+  | later(Time, Time)
+  | only_if(Time, tested: Time, during: Condition)
 
 pub data Heading { label: Text, title: Text?, line: Int }
 

@@ -65,7 +65,29 @@ pub fn Facts.minute(self, time: Time) -> Minute {
     :fixed(at) => at
     :after(delay, earlier) => Minute.of(@minute(earlier) + delay)
       else fail NeverCame { reason: "its time is after the year 9999" }
+    :next(condition, from) => @next_minute(condition, @minute(from))
+    :later(first, second) => max(@minute(first), @minute(second))
+    :only_if(inner, tested, during) => {
+      at = @minute(tested)
+      if not @periods(during, all_time.clip(at, at + 1)).has(at) {
+        fail NeverCame { reason: "its 'if' isn't met at {calendar.format(at)}" }
+      }
+
+      @minute(inner)
+    }
   }
+}
+
+// Returns the first minute in which the condition holds, starting with `from` itself.
+fn Facts.next_minute(self, condition: Condition, from: Minute) -> Minute {
+  // It's nearly always within days, but may be after the log ends, or never.
+  var window = all_time.clip(from, from + calendar.week)
+  while window.length() > 0 {
+    if @periods(condition, window).spans.first() is some(spell) { return spell.from }
+    window = all_time.clip(window.to, window.to + 2 * window.length())
+  }
+
+  fail NeverCame { reason: "what it waits for doesn't come after {calendar.format(from)}" }
 }
 
 fn Facts.extent(self, event: Str) -> Span {

@@ -80,3 +80,32 @@ expect spells("first 25 hours of each Sunday to Tuesday")
 
 expect spells("Sunday to Monday lasting at least 2 days")
   == "01 00:00 to 02 00:00, 07 00:00 to 08 00:00"
+
+const friday_notice = "notice,2027-02-05 13:00,\nloading,2027-02-05 15:00,2027-02-05 16:00"
+
+expect time_of("next 13:00 from notice", friday_notice) == "05 13:00"
+expect time_of("next 12:59 from notice", friday_notice) == "06 12:59"
+expect time_of("next 08:00 unless Saturday or Sunday from notice", friday_notice) == "08 08:00"
+expect time_of("1 hour after next loading from notice", friday_notice) == "05 16:00"
+expect time_of("next 2031-01-01 from notice", friday_notice) == "2031-01-01 00:00"
+
+expect time_of("next rain from notice", friday_notice) fails NeverCame {
+  reason: "what it waits for doesn't come after 2027-02-05 13:00",
+}
+
+expect time_of("later of 1 hour after notice, start of loading", friday_notice) == "05 15:00"
+expect time_of("later of 3 hours after notice, start of loading", friday_notice) == "05 16:00"
+
+expect time_of("later of notice, end of rain", friday_notice) fails NeverCame {
+  reason: "the log has no 'rain'",
+}
+
+expect time_of("end of loading if notice is during 13:00 to 17:00", friday_notice) == "05 16:00"
+
+expect time_of("end of loading if notice is during 08:00 to 13:00", friday_notice) fails NeverCame {
+  reason: "its 'if' isn't met at 2027-02-05 13:00",
+}
+
+expect time_of("1 minute after 9999-12-31 23:59") fails NeverCame {
+  reason: "its time is after the year 9999",
+}

@@ -101,7 +101,11 @@ fn set_once<T>(edit slot: Clause<T>?, take clause: Clause<T>, what: Str) {
 
 fn Draft.read_trigger(self, edit words: Words) -> Time {
   _ = words.eat("at")
-  @names.time(edit words)
+  time = @names.time(edit words)
+  if not words.eat("if") { return time }
+  tested = @names.time(edit words)
+  words.insist_on("is during")
+  :only_if(time, tested, @names.condition(edit words))
 }
 
 fn read_phase(edit words: Words) -> Phase {

@@ -10,7 +10,7 @@ const max_nesting = 200
 // The words that would be ambiguous as the name of an event.
 const reserved = """
   title moments periods define clause start stop end of at after to
-  or and not while unless until once first before lasting
+  or and not while unless until once first before lasting next from later if
   """
 
 fn is_reserved(word: Str) -> Bool {
@@ -151,6 +151,19 @@ pub fn Names.time(self, edit words: Words) -> Time {
     delay = words.length()
     words.insist_on("after")
     return :after(delay, @time(edit words))
+  }
+
+  if words.eat("next") {
+    condition = @condition(edit words)
+    words.insist_on("from")
+    return :next(condition, @time(edit words))
+  }
+
+  if words.eat("later") {
+    words.insist_on("of")
+    first = @time(edit words)
+    words.insist_on(",")
+    return :later(first, @time(edit words))
   }
 
   if words.eat("start") {
