@@ -73,7 +73,7 @@ fn Draft.read_clause(edit self, edit words: Words) {
   @labels.add(heading.label)
   words.insist_on(":")
   if words.eat("allow") {
-    set_once(edit @allowance, Clause { heading, rule: words.length() }, "the allowance")
+    set_once(edit @allowance, Clause { heading, rule: read_allowance(edit words) }, "the allowance")
   } else if words.eat("demurrage") {
     set_once(edit @demurrage, Clause { heading, rule: read_rate(edit words) }, "demurrage")
   } else if words.eat("despatch") {
@@ -97,6 +97,31 @@ fn set_once<T>(edit slot: Clause<T>?, take clause: Clause<T>, what: Str) {
   }
 
   slot = clause
+}
+
+// Reads a length of time, or a cargo and a loading rate, as in 30,000 tonnes at 7,000 per day.
+fn read_allowance(edit words: Words) -> Length {
+  var ahead = copy words
+  cargo = ahead.number("a length of time, or a cargo in tonnes")
+  if not ahead.eat("tonnes") { return words.length() }
+
+  words = ahead
+  line = words.line()
+  words.insist_on("at")
+  rate = words.number("a loading rate, such as 7,000")
+  if rate == 0 {
+    fail Mistake { line, message: "a loading rate has to be above zero" }
+  }
+
+  _ = words.eat("tonnes")
+  minutes = cargo.units.mul_div(read_per(edit words), rate.units, :half_up)
+  if minutes is some(rounded) and Length.of(rounded) is some(length) { return length }
+  fail Mistake { line, message: "that allowance is longer than the calendar" }
+}
+
+fn read_per(edit words: Words) -> Length {
+  words.insist_on("per")
+  words.eat_unit() else fail words.expected("'day' or 'hour'")
 }
 
 fn Draft.read_trigger(self, edit words: Words) -> Time {
@@ -131,9 +156,7 @@ fn read_rate(edit words: Words) -> Rate {
   words.skip_word()
   number = words.number("an amount, such as 18,000.00", max_places: 2)
   amount = Money.from_decimal(number, :down) else panic("an amount has at most two places")
-  words.insist_on("per")
-  per = words.eat_unit() else fail words.expected("'day' or 'hour'")
-  Rate { currency, amount, per }
+  Rate { currency, amount, per: read_per(edit words) }
 }
 
 fn missing(example: Str) -> Mistake {

@@ -69,3 +69,16 @@ test "a contract can't leave out a clause that the bill needs" {
   expect parse(lines.join("\n")) fails Mistake { line: none, message }
     and message.starts_with("the contract needs")
 }
+
+fn allowance_of(text: Str) -> Length { parse(basic.replace("10 hours", text)).allowance.rule }
+
+expect allowance_of("30,000 tonnes at 10,000 tonnes per day") == 4320
+expect allowance_of("30,000 tonnes at 7,000 per day") == 6171  // It's 6171.43 minutes.
+expect allowance_of("1,012.5 tonnes at 1,500 per hour") == 41  // It's 40.5 minutes.
+
+expect allowance_of("1 tonnes at 0 per day") fails Mistake {
+  line: 3,
+  message: "a loading rate has to be above zero",
+}
+
+expect allowance_of("9,000,000,000,000,000 tonnes at 0.001 per day") fails Mistake { line: 3, .. }
