@@ -23,6 +23,17 @@ type Phrase =
   | opening(Few, Phrase)
   | lasting(Few, Phrase)
 
+fn depth(phrase: Phrase) -> Int {
+  match phrase {
+    :weather(_) | :loading | :sunday | :weekend | :night | :dates(_, _) => 0
+    :either(a, b) | :both(a, b) | :except(a, b) => 1 + max(depth(a), depth(b))
+    :negated(a) | :before(_, a) | :after(_, a) | :opening(_, a) | :lasting(_, a) => 1 + depth(a)
+  }
+}
+
+// The model's time grows exponentially with the depth.
+type ShallowPhrase = Phrase where depth(it) <= 4
+
 table Suffix  | text: Str {
   always      | ""
   until_spent | "until the allowance is spent"
@@ -35,7 +46,7 @@ data Voyage {
   turn_time: Few,
   loading_from: Few,
   loading_length: Slot,
-  excuses: List<(Phrase, Suffix)>,
+  excuses: List<(ShallowPhrase, Suffix)>,
   spells: List<(Weather, Slot, Few)>,
 }
 
