@@ -19,6 +19,16 @@ pub data Outcome { start: Turn, stop: Turn, unused: List<Unused>, sheet: Timeshe
 
 // A mistake that this fails with is in the contract, or at least has its line there.
 pub fn apply(contract: Contract, log: PortLog) -> Outcome {
+  outcome_of(contract, log) catch e {
+    fail match e {
+      Mistake(mistake) => mistake
+      TooDeep(_) => Mistake { message: "the definitions are nested too deeply" }
+      bill.AmountTooLarge(_) => Mistake { message: "the amount owed is too large" }
+    }
+  }
+}
+
+fn outcome_of(contract: Contract, log: PortLog) -> Outcome {
   facts = Facts { definitions: contract.definitions, log }
   var unused = List<Unused>()
   start = earliest(facts, contract.starts, "starts", edit unused)
@@ -31,15 +41,7 @@ pub fn apply(contract: Contract, log: PortLog) -> Outcome {
 
   allowance = contract.allowance.rule
   sheet = timesheet.count(Terms { call, start: start.at, stop: stop.at, allowance, excuses })
-  owed = bill.settle(
-    sheet.counted,
-    allowance,
-    contract.demurrage.rule,
-    contract.despatch?.rule,
-  ) catch bill.AmountTooLarge(_) {
-    fail Mistake { message: "the amount owed is too large" }
-  }
-
+  owed = bill.settle(sheet.counted, allowance, contract.demurrage.rule, contract.despatch?.rule)
   Outcome { start, stop, unused, sheet, bill: owed }
 }
 

@@ -68,3 +68,12 @@ test "a definition stands for its whole condition" {
     """
   expect hours_counted(clauses, "rain,2027-02-04 12:45,2027-02-04 19:00") == "11:15"
 }
+
+test "a chain of definitions that would overflow the stack is refused" {
+  var clauses = "define d0 = rain"
+  for level in 0..2000 { clauses.add(" define d{level + 1} = d{level}") }
+  expect run("{clauses} clause 5: excuse d2000", "") fails Mistake {
+    message: "the definitions are nested too deeply",
+    ..,
+  }
+}
