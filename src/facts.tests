@@ -94,6 +94,7 @@ expect time_of("next rain from notice", friday_notice) fails NeverCame {
 }
 
 expect time_of("later of 1 hour after notice, start of loading", friday_notice) == "05 15:00"
+expect time_of("later of 2027-02-05 14:00, notice", friday_notice) == "05 14:00"
 expect time_of("later of 3 hours after notice, start of loading", friday_notice) == "05 16:00"
 
 expect time_of("later of notice, end of rain", friday_notice) fails NeverCame {

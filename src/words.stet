@@ -49,7 +49,8 @@ pub fn Words.peek_word(self) -> Text {
 }
 
 // Returns the next number, date or time of day, or an empty text if something else is next.
-pub fn Words.peek_figure(self) -> Str { @peek(figure_bytes) }
+// A comma after it is punctuation.
+pub fn Words.peek_figure(self) -> Str { @peek(figure_bytes).trim_suffix(",") }
 
 fn Words.skip(edit self, bytes: AsciiSet) {
   @input.skip_while(bytes)
@@ -58,7 +59,7 @@ fn Words.skip(edit self, bytes: AsciiSet) {
 
 pub fn Words.skip_word(edit self) { @skip(word_bytes) }
 
-pub fn Words.skip_figure(edit self) { @skip(figure_bytes) }
+pub fn Words.skip_figure(edit self) { _ = @eat_mark(@peek_figure()) }
 
 pub fn Words.eat(edit self, keyword: Str) -> Bool {
   is_next = @peek_word() == keyword
