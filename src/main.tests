@@ -38,6 +38,14 @@ test "a quick ship earns despatch, and one that's just on time pays nothing" wit
   })
 }
 
+test "a ship that finishes within its notice time gets a note" with scenarios {
+  log = "event,from,to\nnotice,2027-03-01 02:00,\nloading,2027-03-01 03:00,2027-03-01 07:00\n"
+  with_files(rain_clauses, log, () => {
+    lines = run_command("contract log").stdout.lines()
+    expect lines.has("Note: the clock stops before it's due to start, so no time counts.")
+  })
+}
+
 test "a mistake is reported with its file and line, and no statement is printed" with scenarios {
   with_files(rain_clauses, "event,from,to\nrian,2027-03-01 02:00,2027-03-01 03:00\n", () => {
     expect run_command("contract log") == CommandResult {

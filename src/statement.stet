@@ -119,15 +119,23 @@ fn what_is_owed(contract: Contract, outcome: Outcome) -> Text {
   }
 }
 
+// Points out what's allowed, but could also come from a slip in the log.
+fn notes(outcome: Outcome) -> Text? {
+  var remarks = outcome.unused.map(unused => apply.explain(unused))
+  if outcome.stop.at < outcome.start.at {
+    remarks.push("the clock stops before it's due to start, so no time counts")
+  }
+
+  if remarks.is_empty() { return none }
+  remarks.map(remark => "Note: {remark}.\n").join("")
+}
+
 pub fn as_text(contract: Contract, outcome: Outcome) -> Text {
   var sections = List<Text>()
   if contract.title is some(title) { sections.push("{printf.replace_control_chars(title)}\n") }
   sections.push(stretch_table(contract, outcome))
   sections.push(summary(contract, outcome))
-  if not outcome.unused.is_empty() {
-    sections.push(outcome.unused.map(unused => "Note: {apply.explain(unused)}.\n").join(""))
-  }
-
+  if notes(outcome) is some(text) { sections.push(text) }
   sections.push("{what_is_owed(contract, outcome)}\n")
   sections.join("\n")
 }
