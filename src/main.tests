@@ -4,6 +4,9 @@ import server/scenarios { CommandResult, run_command, start_command, write_file 
 const rain_clauses: [u8] = embed "../examples/rain.clauses"
 const rain_log: [u8] = embed "../examples/rain.csv"
 const rain_statement: [u8] = embed "../examples/rain.txt"
+const new_year_clauses: [u8] = embed "../examples/new-year.clauses"
+const new_year_log: [u8] = embed "../examples/new-year.csv"
+const new_year_statement: [u8] = embed "../examples/new-year.txt"
 
 fn with_files(contract: [u8], log: [u8], scene: fn()) {
   scenarios.run(main, autostart: false, () => {
@@ -16,6 +19,12 @@ fn with_files(contract: [u8], log: [u8], scene: fn()) {
 test "the first example's statement" with scenarios {
   with_files(rain_clauses, rain_log, () => {
     expect run_command("contract log") == CommandResult { stdout: rain_statement.utf8_lossy() }
+  })
+}
+
+test "the statement for a call over Chinese New Year" with scenarios {
+  with_files(new_year_clauses, new_year_log, () => {
+    expect run_command("contract log") == CommandResult { stdout: new_year_statement.utf8_lossy() }
   })
 }
 
