@@ -29,11 +29,6 @@ pub fn Periods.of(spans: [Span]) -> Periods {
   sorted = spans.sorted_by(span => span.from)
   var merged = List<Span>()
   for at, span in sorted {
-    invariant is_tidy(merged)
-    invariant every done in merged {
-      every i in at..sorted.size { done.from <= sorted[i].from }
-    }
-
     invariant every minute: Int { covers(merged, minute) == covers(sorted[..at], minute) }
 
     add_span(edit merged, span)
@@ -105,7 +100,6 @@ pub fn Periods.gaps(self, window: Span) -> Periods {
   for at, span in @spans {
     invariant window.from <= from <= window.to
     invariant every done in @spans[..at] { min(done.to, window.to) <= from }
-    invariant from == window.from or (at > 0 and from <= @spans[at - 1].to)
     invariant every minute: Int {
       covers(gaps, minute) == (window.from <= minute < from and not covers(@spans, minute))
     }

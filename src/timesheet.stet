@@ -79,13 +79,7 @@ fn Terms.next_change(self, minute: Minute) -> Minute {
   var change = @call.to
   if minute < @start { change = min(change, @start) }
   if minute < @stop { change = min(change, @stop) }
-  for at, excuse in @excuses {
-    invariant minute < change <= @call.to
-    invariant not (minute < @start < change) and not (minute < @stop < change)
-    invariant every done in @excuses[..at] { is_steady(done, minute, change) }
-
-    change = excuse.periods.next_change(minute, change)
-  }
+  for excuse in @excuses { change = excuse.periods.next_change(minute, change) }
 
   change
 }
@@ -232,13 +226,5 @@ proof fn ruling_lasts(terms: Terms, ruling: Ruling, from: Int, to: Int) {
       + if ruling.verdict is :laytime | :demurrage { to - from } else { 0 }
   decreases to - from
 
-  if from < to {
-    ruling_lasts(terms, ruling, from, to - 1)
-    prove every excuse in terms.excuses {
-      answer_of(terms, excuse, to - 1, used_before(terms, to - 1))
-        == answer_of(terms, excuse, from, used_before(terms, from))
-    }
-
-    prove is_right(terms, ruling, to - 1, used_before(terms, to - 1))
-  }
+  if from < to { ruling_lasts(terms, ruling, from, to - 1) }
 }

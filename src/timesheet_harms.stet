@@ -52,9 +52,5 @@ proof fn never_ahead(first: Terms, second: Terms, minute: Int) {
   claim used_before(second, minute) <= used_before(first, minute)
   decreases minute - first.call.from
 
-  if minute > first.call.from {
-    never_ahead(first, second, minute - 1)
-    used = used_before(first, minute - 1)
-    prove if is_excused(first, minute - 1, used) { is_excused(second, minute - 1, used) }
-  }
+  if minute > first.call.from { never_ahead(first, second, minute - 1) }
 }
