@@ -9,6 +9,8 @@
 - **Do the port's clocks ever change?** Singapore's don't. All times are the port's local time, and
   every day has 24 hours. For a port that changes its clocks during a call, write the log in one
   offset throughout.
+- **Is anything owed for time saved?** The spec only speaks of overruns. Nothing is, unless the
+  contract has a despatch clause.
 
 ## Rules that must always hold
 1. Every minute of the port call is in exactly one stretch of the statement.
@@ -19,5 +21,22 @@
 5. Each stretch names the clauses that decided it, and ends just where one changes its answer.
 6. Nobody pays for a ship that kept within its allowance, and an overrun is charged pro rata, to
    the nearest cent.
-7. A mistake in the contract or the log, such as a misspelled event, is refused with its line. It
-   never becomes a wrong bill.
+7. A misspelled event, a malformed time or a clause that can't be read is refused with its line,
+   and never skipped on the way to a bill.
+
+## Other rules
+- The statement runs from the first logged time to the last, and further if the clock starts earlier
+  or stops later.
+- A start or stop clause doesn't apply if its event wasn't logged, its `if` isn't met, or what it
+  waits for never comes. The statement notes each one. If none applies, there's no statement.
+- Of start or stop clauses that tie, the one that's written first is cited.
+- If the clock stops before it's due to start, nothing counts, and the statement notes that.
+- An excused stretch cites every excuse that applies, in the contract's order. Any stretch also
+  cites the excuses that would apply but have lapsed.
+- A spell is measured whole, including any part before the clock starts or after it stops.
+- A daily or weekly range that ends where it begins, such as `08:00 to 08:00`, is the whole cycle.
+- Despatch is paid on the allowance that's left, and not on the calendar time saved.
+- An amount is rounded once, with half a cent going up, and has two decimal places in any currency.
+  Half a minute of a cargo's allowance goes up too.
+- Commas in a number have to group thousands. A log's time may have seconds only if they're `:00`.
+- A phrase can be nested 200 deep, and a chain of definitions 1,000.
