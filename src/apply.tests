@@ -44,6 +44,13 @@ test "the earliest start wins, and the first written of two that tie" {
   expect run("clause 5: start 359 minutes after notice", "").start.clause.label == "5"
 }
 
+test "the earliest stop wins, and the first written of two that tie" {
+  (time, label, amount) = each(("19:30", "5", 150), ("20:00", "3", 200), ("20:30", "3", 200))
+  outcome = run("clause 5: stop at 2027-02-04 {time}", "")
+  expect outcome.stop.clause.label == label
+  expect outcome.bill is :demurrage(charge) and charge.amount.units == amount * 100
+}
+
 test "a clause whose event wasn't logged is passed over, and reported" {
   outcome = run("clause 5: stop at start of rain", "")
   expect outcome.stop.clause.label == "3"

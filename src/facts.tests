@@ -89,6 +89,13 @@ expect time_of("next 08:00 unless Saturday or Sunday from notice", friday_notice
 expect time_of("1 hour after next loading from notice", friday_notice) == "05 16:00"
 expect time_of("next 2031-01-01 from notice", friday_notice) == "2031-01-01 00:00"
 
+// The search looks at one week, then the next two, then the next four, and so on.
+test "a wait finds a single minute at either side of where its search resumes" {
+  notice = calendar.parse("2027-02-05 13:00") else panic("that's a time")
+  at = notice + each(1, 3, 7, 15) * calendar.week + each(-1, 0, 1)
+  expect time_of("next {calendar.format(at)} from notice", friday_notice) == day_and_time(at)
+}
+
 expect time_of("next rain from notice", friday_notice) fails NeverCame {
   reason: "what it waits for doesn't come after 2027-02-05 13:00",
 }

@@ -47,6 +47,38 @@ test "a quick ship earns despatch, and one that's just on time pays nothing" wit
   })
 }
 
+// Each rate has its own currency and unit, and the clock runs from 08:00 to the end of loading.
+const mixed_rates = """
+  moments notice
+  periods loading
+  clause 1: allow 10 hours
+  clause 2: start at notice
+  clause 3: stop at end of loading
+  clause 4: demurrage SGD 1,250.50 per hour
+  clause 5: despatch eur 3 per minute
+  """
+
+test "the summary gives the time over or saved, at the contract's own rate" with scenarios {
+  (end, balance, owed) = each(
+    (
+      "19:31",
+      "Time over        1:31 (0d 01h 31m)",
+      "The charterer owes SGD 1,896.59 in demurrage, for 1:31 at SGD 1,250.50 per hour (clause 4).",
+    ),
+    ("18:00", "Time saved       0:00 (0d 00h 00m)", "Nothing is owed."),
+    (
+      "15:53",
+      "Time saved    2:07 (0d 02h 07m)",
+      "The owner owes EUR 381.00 in despatch, for 2:07 at EUR 3.00 per 1 minute (clause 5).",
+    ),
+  )
+
+  log = "event,from,to\nnotice,2027-03-01 08:00,\nloading,2027-03-01 09:00,2027-03-01 {end}\n"
+  with_files(mixed_rates, log, () => {
+    expect run_command("contract log").stdout.ends_with("\n{balance}\n\n{owed}\n")
+  })
+}
+
 test "a ship that finishes within its notice time gets a note" with scenarios {
   log = "event,from,to\nnotice,2027-03-01 02:00,\nloading,2027-03-01 03:00,2027-03-01 07:00\n"
   with_files(rain_clauses, log, () => {
