@@ -1,9 +1,22 @@
 // Compares whole statements with a slow model, which is written from README.md and calls none of
-// the program's code. It works in slots of six hours, so that times often tie.
+// the program's code. It works in a few slots of equal length, so that times often tie.
 import ./parser
 import ./port_log
 
-type Slot = Int where 0 <= it <= 20  // Slot 0 begins on Friday 2027-02-05.
+const hour = 60
+const day = 24 * hour
+
+// A slot lasts `step` minutes. Slot 0 begins `origin` minutes into Friday 2027-02-05, which puts
+// the shorter slots around a time at which a day, a night or a weekend begins or ends.
+table Grid      | step: Int | origin: Int {
+  six_hours     | 6 * hour  | 0
+  hours         | hour      | day + 10 * hour
+  sunday_begins | 1         | 2 * day - 8
+  sunday_ends   | 1         | 3 * day - 8
+  weekend_ends  | 1         | 3 * day + 6 * hour - 8
+}
+
+type Slot = Int where 0 <= it <= 20
 type Few = Int where 0 <= it <= 3
 type Weather = rain | swell
 
@@ -14,6 +27,8 @@ type Phrase =
   | weekend
   | night
   | dates(Slot, Few)
+  | daily(Slot, Slot)
+  | weekly(Slot, Slot)
   | either(Phrase, Phrase)
   | both(Phrase, Phrase)
   | except(Phrase, Phrase)
@@ -25,7 +40,8 @@ type Phrase =
 
 fn depth(phrase: Phrase) -> Int {
   match phrase {
-    :weather(_) | :loading | :sunday | :weekend | :night | :dates(_, _) => 0
+    :weather(_) | :loading | :sunday | :weekend | :night => 0
+    :dates(_, _) | :daily(_, _) | :weekly(_, _) => 0
     :either(a, b) | :both(a, b) | :except(a, b) => 1 + max(depth(a), depth(b))
     :negated(a) | :before(_, a) | :after(_, a) | :opening(_, a) | :lasting(_, a) => 1 + depth(a)
   }
@@ -40,7 +56,18 @@ table Suffix  | text: Str {
   once_spent  | "once the allowance is spent"
 }
 
+table Unit | minutes: Int | text: Str {
+  day      | day          | "day"
+  hour     | hour         | "hour"
+  minute   | 1            | "1 minute"
+}
+
+type Currency = usd | sgd | eur
+
+data Price { currency: Currency, cents: u32, unit: Unit }
+
 data Voyage {
+  grid: Grid,
   allowed: Slot,
   notice: Few,
   turn_time: Few,
@@ -48,57 +75,108 @@ data Voyage {
   loading_length: Slot,
   excuses: List<(ShallowPhrase, Suffix)>,
   spells: List<(Weather, Slot, Few)>,
+  demurrage: Price,
+  despatch: Price?,
 }
 
-fn stamp(slot: Int) -> Text {
-  "2027-02-{(5 + slot / 4).zero_pad(2)} {(slot % 4 * 6).zero_pad(2)}:00"
+fn Grid.minute(self, slot: Int) -> Int { @origin + slot * @step }
+
+fn Grid.time_of_day(self, slot: Int) -> Text {
+  "{(@minute(slot) % day / hour).zero_pad(2)}:{(@minute(slot) % hour).zero_pad(2)}"
 }
 
-fn written(phrase: Phrase) -> Text {
+fn Grid.weekday(self, slot: Int) -> Text {
+  names = ["Friday", "Saturday", "Sunday", "Monday", "Tuesday", "Wednesday", "Thursday"]
+  names[@minute(slot) / day % 7]
+}
+
+fn Grid.stamp(self, slot: Int) -> Text {
+  "2027-02-{(5 + @minute(slot) / day).zero_pad(2)} {@time_of_day(slot)}"
+}
+
+fn Grid.length(self, slots: Int) -> Text {
+  minutes = slots * @step
+  if @step == 1 { "{minutes} minutes" } else { "{minutes / hour} hours" }
+}
+
+// A time by itself is that one minute.
+fn Grid.range(self, slots: Int, from: Str, to: Str) -> Text {
+  if slots * @step == 1 { from } else { "{from} to {to}" }
+}
+
+fn Grid.written(self, phrase: Phrase) -> Text {
   text: Text = match phrase {
     :weather(weather) => weather.name
     :loading => "loading"
     :sunday => "Sunday"
     :weekend => "Saturday 12:00 to Monday 06:00"
     :night => "night"
-    :dates(from, more) => "{stamp(from)} to {stamp(from + more + 1)}"
-    :either(a, b) => "{written(a)} or {written(b)}"
-    :both(a, b) => "{written(a)} while {written(b)}"
-    :except(a, b) => "{written(a)} unless {written(b)}"
-    :negated(a) => "not {written(a)}"
-    :before(n, a) => "{6 * n} hours before {written(a)}"
-    :after(n, a) => "{6 * n} hours after {written(a)}"
-    :opening(n, a) => "first {6 * n} hours of each {written(a)}"
-    :lasting(n, a) => "{written(a)} lasting at least {6 * n} hours"
+    :dates(from, more) => @range(more + 1, @stamp(from), @stamp(from + more + 1))
+    :daily(from, to) => @range(to - from, @time_of_day(from), @time_of_day(to))
+    :weekly(from, to) => @range(
+      to - from,
+      "{@weekday(from)} {@time_of_day(from)}",
+      "{@weekday(to)} {@time_of_day(to)}",
+    )
+    :either(a, b) => "{@written(a)} or {@written(b)}"
+    :both(a, b) => "{@written(a)} while {@written(b)}"
+    :except(a, b) => "{@written(a)} unless {@written(b)}"
+    :negated(a) => "not {@written(a)}"
+    :before(n, a) => "{@length(n)} before {@written(a)}"
+    :after(n, a) => "{@length(n)} after {@written(a)}"
+    :opening(n, a) => "first {@length(n)} of each {@written(a)}"
+    :lasting(n, a) => "{@written(a)} lasting at least {@length(n)}"
   }
 
   "({text})"
 }
 
+fn Price.money(self, cents: Int) -> Text {
+  "{@currency.name.upper_ascii()} {(cents / 100).with_commas()}.{(cents % 100).zero_pad(2)}"
+}
+
+fn Price.written(self) -> Text { "{@money(@cents)} per {@unit.name}" }
+
 fn Voyage.loading_to(self) -> Int { @loading_from + @loading_length }
 
-fn Voyage.printed(self) -> Text {
+fn Voyage.clauses(self) -> Text {
   var clauses = """
     moments notice
     periods loading, rain, swell
     define night = 18:00 to 06:00
-    clause A: allow {6 * @allowed} hours
-    clause B: start {6 * @turn_time} hours after notice
+    clause A: allow {@grid.length(@allowed)}
+    clause B: start {@grid.length(@turn_time)} after notice
     clause C: stop at end of loading
-    clause D: demurrage USD 400 per day
+    clause D: demurrage {@demurrage.written()}
     """
+  if @despatch is some(price) { clauses.add("\nclause E: despatch {price.written()}") }
   for at, (phrase, suffix) in @excuses {
-    clauses.add("\nclause {at}: excuse {written(phrase)} {suffix.text}")
+    clauses.add("\nclause {at}: excuse {@grid.written(phrase)} {suffix.text}")
   }
 
-  var rows = "event,from,to\nloading,{stamp(@loading_from)},{stamp(@loading_to())}\n"
+  clauses
+}
+
+fn Voyage.log(self) -> Text {
+  var rows = "event,from,to\nloading,{@grid.stamp(@loading_from)},{@grid.stamp(@loading_to())}\n"
   for (weather, from, length) in @spells {
-    rows.add("{weather.name},{stamp(from)},{stamp(from + length)}\n")
+    rows.add("{weather.name},{@grid.stamp(from)},{@grid.stamp(from + length)}\n")
   }
 
-  rows.add("notice,{stamp(@notice)},\n")
-  contract = parser.parse(clauses)
-  as_text(contract, apply.apply(contract, port_log.parse(rows, contract.events)))
+  rows + "notice,{@grid.stamp(@notice)},\n"
+}
+
+// Returns the lines that the program prints, with one space between their words.
+fn Voyage.printed(self) -> List<Text> {
+  contract = parser.parse(@clauses())
+  text = as_text(contract, apply.apply(contract, port_log.parse(@log(), contract.events)))
+  text.lines().map(line => line.words().list().join(" "))
+}
+
+// A range may wrap around its cycle, and one that ends where it begins is the whole of it.
+fn is_in_cycle(minute: Int, cycle: Int, from: Int, to: Int) -> Bool {
+  (now, first, last) = (minute.floor_mod(cycle), from % cycle, to % cycle)
+  if first < last { first <= now < last } else { now >= first or now < last }
 }
 
 // Counts the slots in a row that meet the phrase, going one way from `slot`, up to a limit.
@@ -109,13 +187,16 @@ fn Voyage.run(self, phrase: Phrase, slot: Int, direction: Int, limit: Int) -> In
 }
 
 fn Voyage.holds(self, phrase: Phrase, slot: Int) -> Bool {
+  minute = @grid.minute(slot)
   match phrase {
     :weather(weather) =>
       @spells.any(((kind, from, length)) => kind == weather and from <= slot < from + length)
     :loading => @loading_from <= slot < @loading_to()
-    :sunday => slot.floor_mod(28) is 8..=11
-    :weekend => slot.floor_mod(28) is 6..=12
-    :night => slot.floor_mod(4) is 0 | 3
+    :sunday => is_in_cycle(minute, 7 * day, 2 * day, 3 * day)
+    :weekend => is_in_cycle(minute, 7 * day, day + 12 * hour, 3 * day + 6 * hour)
+    :night => is_in_cycle(minute, day, 18 * hour, 6 * hour)
+    :daily(from, to) => is_in_cycle(minute, day, @grid.minute(from), @grid.minute(to))
+    :weekly(from, to) => is_in_cycle(minute, 7 * day, @grid.minute(from), @grid.minute(to))
     :dates(from, more) => from <= slot <= from + more
     :either(a, b) => @holds(a, slot) or @holds(b, slot)
     :both(a, b) => @holds(a, slot) and @holds(b, slot)
@@ -182,36 +263,71 @@ fn Voyage.lines(self) -> List<Line> {
   lines
 }
 
-fn shown(slot: Int) -> Text {
-  "{["Fri", "Sat", "Sun", "Mon", "Tue", "Wed", "Thu"][slot / 4]} {stamp(slot)}"
+fn Grid.shown(self, slot: Int) -> Text { "{@weekday(slot)[..3]} {@stamp(slot)}" }
+
+fn Grid.in_hours(self, slots: Int) -> Text {
+  "{slots * @step / hour}:{(slots * @step % hour).zero_pad(2)}"
 }
 
-fn Line.row(self) -> Text {
-  length = "{6 * (@to - @from)}:00"
-  counted: Text = if @verdict is "laytime" | "demurrage" { "{length} {6 * @total}:00" } else { "-" }
-  "{shown(@from)} {shown(@to)} {length} {counted} {@verdict} {@clauses}"
+fn Grid.in_full(self, slots: Int) -> Text {
+  minutes = slots * @step
+  (days, hours) = (minutes / day, minutes / hour % 24)
+  "{@in_hours(slots)} ({days}d {hours.zero_pad(2)}h {(minutes % hour).zero_pad(2)}m)"
+}
+
+fn Grid.row(self, line: Line) -> Text {
+  length = @in_hours(line.to - line.from)
+  counted: Text = if line.verdict is "laytime" | "demurrage" {
+    "{length} {@in_hours(line.total)}"
+  } else {
+    "-"
+  }
+
+  "{@shown(line.from)} {@shown(line.to)} {length} {counted} {line.verdict} {line.clauses}"
+}
+
+fn Grid.charge(self, slots: Int, price: Price, kind: Str) -> Text {
+  half_cents = 2 * slots * @step * Int(price.cents) / price.unit.minutes
+  "{price.money((half_cents + 1) / 2)} in {kind}, for {@in_hours(slots)} at "
+    + "{price.money(price.cents)} per {price.unit.text}"
+}
+
+fn Voyage.owed(self, used: Int) -> Text {
+  if used > @allowed {
+    "The charterer owes {@grid.charge(used - @allowed, @demurrage, "demurrage")} (clause D)."
+  } else if used < @allowed and @despatch is some(price) {
+    "The owner owes {@grid.charge(@allowed - used, price, "despatch")} (clause E)."
+  } else {
+    "Nothing is owed."
+  }
+}
+
+fn Voyage.expected(self) -> List<Text> {
+  (start, stop) = (@notice + @turn_time, @loading_to())
+  lines = @lines()
+  var text: List<Text> = ["From To Length Counted Total Verdict Clause"]
+  text.append(lines.map(line => @grid.row(line)))
+  text.append(["", "Clock starts {@grid.shown(start)} B"])
+  if lines.first_where(line => line.verdict == "laytime" and line.total == @allowed) is some(last) {
+    text.push("Allowance spent {@grid.shown(last.to)}")
+  }
+
+  used = lines.last()?.total else 0
+  text.append([
+    "Clock stops {@grid.shown(stop)} C",
+    "Time allowed {@grid.in_full(@allowed)} A",
+    "Time counted {@grid.in_full(used)}",
+    "Time {if used > @allowed { "over" } else { "saved" }} {@grid.in_full((used - @allowed).abs())}",
+    "",
+  ])
+
+  if stop < start {
+    text.append(["Note: the clock stops before it's due to start, so no time counts.", ""])
+  }
+
+  text + [@owed(used)]
 }
 
 test "a statement matches the model's" (voyage: Voyage) {
-  printed = voyage.printed().lines().map(line => line.words().list().join(" "))
-  lines = voyage.lines()
-  expect printed[1..lines.size + 2] == lines.map(line => line.row()) + [""]
-
-  used = lines.last()?.total else 0
-  expect printed.any(line => line.starts_with("Time counted {6 * used}:00 "))
-
-  last_allowed =
-    lines.first_where(line => line.verdict == "laytime" and line.total == voyage.allowed)
-  expect printed.first_where(line => line.starts_with("Allowance spent"))
-    == last_allowed.map(line => "Allowance spent {shown(line.to)}")
-
-  over = used - voyage.allowed
-  owed: Text = if over <= 0 {
-    "Nothing is owed."
-  } else {
-    "The charterer owes USD {(100 * over).with_commas()}.00 in demurrage, for {6 * over}:00 at "
-      + "USD 400.00 per day (clause D)."
-  }
-
-  expect printed.last() == owed
+  expect voyage.printed() == voyage.expected()
 }
