@@ -6,8 +6,9 @@ import ./port_log
 const hour = 60
 const day = 24 * hour
 
-// A slot lasts `step` minutes. Slot 0 begins `origin` minutes into Friday 2027-02-05, which puts
-// the shorter slots around a time at which a day, a night or a weekend begins or ends.
+// A slot lasts `step` minutes. Slot 0 begins `origin` minutes into Friday 9999-10-01, which puts
+// the shorter slots around a time at which a day, a night or a weekend begins or ends. It's so late
+// because the program looks to the end of the calendar for something that never comes.
 table Grid      | step: Int | origin: Int {
   six_hours     | 6 * hour  | 0
   hours         | hour      | day + 10 * hour
@@ -50,6 +51,33 @@ fn depth(phrase: Phrase) -> Int {
 // The model's time grows exponentially with the depth.
 type ShallowPhrase = Phrase where depth(it) <= 4
 
+type Event = notice | loading | rain | swell
+
+type When =
+  | notice
+  | start_of(Event)
+  | end_of(Event)
+  | at(Slot)
+  | after(Slot, When)
+  | next(ShallowPhrase, When)
+  | later(When, When)
+
+fn steps(when: When) -> Int {
+  match when {
+    :notice | :start_of(_) | :end_of(_) | :at(_) => 0
+    :after(_, a) | :next(_, a) => 1 + steps(a)
+    :later(a, b) => 1 + max(steps(a), steps(b))
+  }
+}
+
+// This keeps every time within October and November.
+type NearWhen = When where steps(it) <= 3
+
+// A start or stop clause.
+data Trigger { when: NearWhen, only_if: (NearWhen, ShallowPhrase)? = none }
+
+type Triggers = List<Trigger> where it.size > 0
+
 table Suffix  | text: Str {
   always      | ""
   until_spent | "until the allowance is spent"
@@ -70,7 +98,9 @@ data Voyage {
   grid: Grid,
   allowed: Slot,
   notice: Few,
-  turn_time: Few,
+  second_notice: Few?,
+  starts: Triggers,
+  stops: Triggers,
   loading_from: Few,
   loading_length: Slot,
   excuses: List<(ShallowPhrase, Suffix)>,
@@ -91,7 +121,9 @@ fn Grid.weekday(self, slot: Int) -> Text {
 }
 
 fn Grid.stamp(self, slot: Int) -> Text {
-  "2027-02-{(5 + @minute(slot) / day).zero_pad(2)} {@time_of_day(slot)}"
+  days = @minute(slot) / day
+  (month, day_of_month) = if days < 31 { (10, days + 1) } else { (11, days - 30) }
+  "9999-{month}-{day_of_month.zero_pad(2)} {@time_of_day(slot)}"
 }
 
 fn Grid.length(self, slots: Int) -> Text {
@@ -131,6 +163,32 @@ fn Grid.written(self, phrase: Phrase) -> Text {
   "({text})"
 }
 
+// Nothing that's logged or dated has any effect from this slot on.
+const quiet = 40
+
+// A week of single minutes is too many for the model to search, so there a wait is given an end.
+fn Grid.awaited(self, phrase: Phrase) -> Text {
+  if @step > 1 { return @written(phrase) }
+  "{@written(phrase)} while {@stamp(0)} to {@stamp(quiet)}"
+}
+
+fn Grid.written_time(self, when: When) -> Text {
+  match when {
+    :notice => "notice"
+    :start_of(event) => "start of {event.name}"
+    :end_of(event) => "end of {event.name}"
+    :at(slot) => @stamp(slot)
+    :after(n, a) => "{@length(n)} after {@written_time(a)}"
+    :next(phrase, a) => "next {@awaited(phrase)} from {@written_time(a)}"
+    :later(a, b) => "later of {@written_time(a)}, {@written_time(b)}"
+  }
+}
+
+fn Grid.written_trigger(self, trigger: Trigger) -> Text {
+  (tested, phrase) = trigger.only_if else return @written_time(trigger.when)
+  "at {@written_time(trigger.when)} if {@written_time(tested)} is during {@written(phrase)}"
+}
+
 fn Price.money(self, cents: Int) -> Text {
   "{@currency.name.upper_ascii()} {(cents / 100).with_commas()}.{(cents % 100).zero_pad(2)}"
 }
@@ -145,11 +203,17 @@ fn Voyage.clauses(self) -> Text {
     periods loading, rain, swell
     define night = 18:00 to 06:00
     clause A: allow {@grid.length(@allowed)}
-    clause B: start {@grid.length(@turn_time)} after notice
-    clause C: stop at end of loading
     clause D: demurrage {@demurrage.written()}
     """
   if @despatch is some(price) { clauses.add("\nclause E: despatch {price.written()}") }
+  for at, start in @starts {
+    clauses.add("\nclause B{at}: start {@grid.written_trigger(start)}")
+  }
+
+  for at, stop in @stops {
+    clauses.add("\nclause C{at}: stop {@grid.written_trigger(stop)}")
+  }
+
   for at, (phrase, suffix) in @excuses {
     clauses.add("\nclause {at}: excuse {@grid.written(phrase)} {suffix.text}")
   }
@@ -157,20 +221,35 @@ fn Voyage.clauses(self) -> Text {
   clauses
 }
 
-fn Voyage.log(self) -> Text {
-  var rows = "event,from,to\nloading,{@grid.stamp(@loading_from)},{@grid.stamp(@loading_to())}\n"
+data Row { event: Event, from: Int, to: Int }
+
+fn Voyage.rows(self) -> List<Row> {
+  var rows: List<Row> = [Row { event: :loading, from: @loading_from, to: @loading_to() }]
   for (weather, from, length) in @spells {
-    rows.add("{weather.name},{@grid.stamp(from)},{@grid.stamp(from + length)}\n")
+    rows.push(Row { event: if weather == :rain { :rain } else { :swell }, from, to: from + length })
   }
 
-  rows + "notice,{@grid.stamp(@notice)},\n"
+  rows.push(Row { event: :notice, from: @notice, to: @notice })
+  if @second_notice is some(at) { rows.push(Row { event: :notice, from: at, to: at }) }
+  rows
 }
 
-// Returns the lines that the program prints, with one space between their words.
+fn Voyage.log(self) -> Text {
+  var text = "event,from,to\n"
+  for row in @rows() {
+    to: Text = if row.event == :notice { "" } else { @grid.stamp(row.to) }
+    text.add("{row.event.name},{@grid.stamp(row.from)},{to}\n")
+  }
+
+  text
+}
+
+// Returns the statement's lines, with one space between their words, or why there's no statement.
 fn Voyage.printed(self) -> List<Text> {
   contract = parser.parse(@clauses())
-  text = as_text(contract, apply.apply(contract, port_log.parse(@log(), contract.events)))
-  text.lines().map(line => line.words().list().join(" "))
+  log = port_log.parse(@log(), contract.events)
+  outcome = apply.apply(contract, log) catch mistake { return [mistake.message] }
+  as_text(contract, outcome).lines().map(line => line.words().list().join(" "))
 }
 
 // A range may wrap around its cycle, and one that ends where it begins is the whole of it.
@@ -209,14 +288,66 @@ fn Voyage.holds(self, phrase: Phrase, slot: Int) -> Bool {
   }
 }
 
+data NoTime { reason: Text }
+
+fn Voyage.slot_of(self, when: When) -> Int {
+  match when {
+    :notice => min(@notice, @second_notice else @notice)
+    :start_of(event) => @rows().filter(row => row.event == event).map(row => row.from).min()
+      else fail NoTime { reason: "the log has no '{event.name}'" }
+    :end_of(event) => @rows().filter(row => row.event == event).map(row => row.to).max()
+      else fail NoTime { reason: "the log has no '{event.name}'" }
+    :at(slot) => slot
+    :after(n, a) => @slot_of(a) + n
+    :next(phrase, a) => {
+      from = @slot_of(a)
+      end = if @grid.step == 1 { quiet } else { max(from, quiet) + 7 * day / @grid.step }
+      for slot in from..end {
+        if @holds(phrase, slot) { return slot }
+      }
+
+      fail NoTime { reason: "what it waits for doesn't come after {@grid.stamp(from)}" }
+    }
+    :later(a, b) => max(@slot_of(a), @slot_of(b))
+  }
+}
+
+fn Voyage.slot_set_by(self, trigger: Trigger) -> Int {
+  if trigger.only_if is some((tested, phrase)) and not @holds(phrase, @slot_of(tested)) {
+    fail NoTime { reason: "its 'if' isn't met at {@grid.stamp(@slot_of(tested))}" }
+  }
+
+  @slot_of(trigger.when)
+}
+
+// The clause that starts or stops the clock.
+data Winner { slot: Int, label: Text }
+
+fn Voyage.winner(self, triggers: [Trigger], letter: Str, edit unused: List<Text>) -> Winner? {
+  var winner: Winner? = none
+  for at, trigger in triggers {
+    slot = @slot_set_by(trigger) catch NoTime { reason } {
+      unused.push("clause {letter}{at} doesn't apply, because {reason}")
+      continue
+    }
+
+    if winner is some(earlier) and earlier.slot <= slot { continue }
+    winner = Winner { slot, label: "{letter}{at}" }
+  }
+
+  winner
+}
+
 data Line { from: Int, to: Int, verdict: Text, clauses: Text, total: Int }
 
 // Decides one slot, given how many have counted so far.
-fn Voyage.line(self, slot: Int, used: Int) -> Line {
+fn Voyage.line(self, start: Winner, stop: Winner, slot: Int, used: Int) -> Line {
   is_spent = used >= @allowed
-  idle = Line { from: slot, to: slot + 1, verdict: "stopped", clauses: "C", total: used }
-  if slot >= @loading_to() { return idle }
-  if slot < @notice + @turn_time { return Line { ..idle, verdict: "not started", clauses: "B" } }
+  idle = Line { from: slot, to: slot + 1, verdict: "stopped", clauses: stop.label, total: used }
+  if slot >= stop.slot { return idle }
+  if slot < start.slot {
+    return Line { ..idle, verdict: "not started", clauses: start.label }
+  }
 
   var excusing = List<Text>(), lapsed = List<Text>()
   for at, (phrase, suffix) in @excuses {
@@ -240,16 +371,16 @@ fn Voyage.line(self, slot: Int, used: Int) -> Line {
   Line { ..idle, verdict: "demurrage", clauses: lapsed.join("; "), total: used + 1 }
 }
 
-fn Voyage.lines(self) -> List<Line> {
-  var from = min(@notice, @loading_from), to = max(@notice, @loading_to())
-  for (_, start, length) in @spells {
-    from = min(from, start)
-    to = max(to, start + length)
+fn Voyage.lines(self, start: Winner, stop: Winner) -> List<Line> {
+  var from = min(start.slot, stop.slot), to = stop.slot
+  for row in @rows() {
+    from = min(from, row.from)
+    to = max(to, row.to)
   }
 
   var lines = List<Line>()
   for slot in from..to {
-    var line = @line(slot, lines.last()?.total else 0)
+    var line = @line(start, stop, slot, lines.last()?.total else 0)
     if lines.last() is some(last)
         and last.verdict == line.verdict
         and last.clauses == line.clauses {
@@ -303,31 +434,49 @@ fn Voyage.owed(self, used: Int) -> Text {
 }
 
 fn Voyage.expected(self) -> List<Text> {
-  (start, stop) = (@notice + @turn_time, @loading_to())
-  lines = @lines()
+  var unused_starts = List<Text>(), unused_stops = List<Text>()
+  start = @winner(@starts, "B", edit unused_starts)
+    else return ["the clock never starts: {unused_starts.join("; ")}"]
+  stop = @winner(@stops, "C", edit unused_stops)
+    else return ["the clock never stops: {unused_stops.join("; ")}"]
+
+  lines = @lines(start, stop)
   var text: List<Text> = ["From To Length Counted Total Verdict Clause"]
   text.append(lines.map(line => @grid.row(line)))
-  text.append(["", "Clock starts {@grid.shown(start)} B"])
+  text.append(["", "Clock starts {@grid.shown(start.slot)} {start.label}"])
   if lines.first_where(line => line.verdict == "laytime" and line.total == @allowed) is some(last) {
     text.push("Allowance spent {@grid.shown(last.to)}")
   }
 
   used = lines.last()?.total else 0
   text.append([
-    "Clock stops {@grid.shown(stop)} C",
+    "Clock stops {@grid.shown(stop.slot)} {stop.label}",
     "Time allowed {@grid.in_full(@allowed)} A",
     "Time counted {@grid.in_full(used)}",
     "Time {if used > @allowed { "over" } else { "saved" }} {@grid.in_full((used - @allowed).abs())}",
     "",
   ])
 
-  if stop < start {
-    text.append(["Note: the clock stops before it's due to start, so no time counts.", ""])
+  var remarks = unused_starts + unused_stops
+  if stop.slot < start.slot {
+    remarks.push("the clock stops before it's due to start, so no time counts")
   }
 
+  if not remarks.is_empty() { text.append(remarks.map(remark => "Note: {remark}.") + [""]) }
   text + [@owed(used)]
 }
 
-test "a statement matches the model's" (voyage: Voyage) {
+test "a statement matches the model's, whatever starts and stops the clock" (voyage: Voyage) {
+  expect voyage.printed() == voyage.expected()
+}
+
+// Generated clauses often stop the clock early. These leave more time for the excuses to act in.
+test "a statement matches the model's, from notice to completion" (drawn: Voyage, turn_time: Few) {
+  voyage = Voyage {
+    ..drawn,
+    starts: [Trigger { when: :after(turn_time, :notice) }],
+    stops: [Trigger { when: :end_of(:loading) }],
+  }
+
   expect voyage.printed() == voyage.expected()
 }
