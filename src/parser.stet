@@ -21,7 +21,9 @@ type Draft {
 }
 
 pub fn parse(text: Str) -> Contract {
-  var words = Words.new(text), draft = Draft {}
+  // A CR by itself looks like a line break in an editor, so it has to end a comment too.
+  lines = text.replace("\r\n", "\n").replace("\r", "\n")
+  var words = Words.new(lines), draft = Draft {}
   while not words.is_at_end() {
     draft.read_entry(edit words) catch TooDeep(_) {
       fail words.mistake("this is nested too deeply")

@@ -29,6 +29,13 @@ test "each kind of clause is read" {
   expect contract.excuses[1].rule.phase == :once_spent
 }
 
+test "a comment doesn't hide the clauses after it, however its line ends" {
+  line_end = each("\n", "\r\n", "\r")
+  contract = parse("{basic}\n# Weather\nclause 5: excuse rain".replace("\n", line_end))
+  expect contract.excuses.map(excuse => excuse.heading)
+    == [Heading { label: "5", title: none, line: 8 }]
+}
+
 // Returns the complaint about a seventh line.
 pub fn complaint_about(line: Str) -> Text {
   _ = parse("{basic}\n{line}") catch mistake {
