@@ -38,5 +38,7 @@
 - Despatch is paid on the allowance that's left, and not on the calendar time saved.
 - An amount is rounded once, with half a cent going up, and has two decimal places in any currency.
   Half a minute of a cargo's allowance goes up too.
+- A log's remark may have several lines, but not one that reads as another row, with a time in the
+  `from` column. That's refused, since two ditto marks (`"`) would otherwise swallow a row.
 - Commas in a number have to group thousands. A log's time may have seconds only if they're `:00`.
 - A phrase can be nested 200 deep, and a chain of definitions 1,000.

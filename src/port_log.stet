@@ -50,6 +50,10 @@ fn column(names: [Text], name: Str) -> Size {
 }
 
 fn read_row(row: [Text], columns: Columns, events: Map<Text, EventKind>) -> (Text, Span) {
+  if has_swallowed_a_row(row, columns) {
+    fail Mistake { message: "a \" here isn't closed until a later row, which would be lost" }
+  }
+
   name = name_key(row[columns.event])
   if name.is_empty() { fail Mistake { message: "this row names no event" } }
 
@@ -74,6 +78,15 @@ fn read_row(row: [Text], columns: Columns, events: Map<Text, EventKind>) -> (Tex
   }
 
   (name, Span { from, to })
+}
+
+// A remark may have several lines. But to CSV, a ditto mark in each of two rows is also one cell in
+// quotes, which holds all that's between them.
+fn has_swallowed_a_row(row: [Text], columns: Columns) -> Bool {
+  row.any(cell => cell.has('\n'))
+    and row.join(",").lines().count(line => {
+      line.split(',').get(columns.from) is some(cell) and calendar.parse(cell.trim()) is not none
+    }) > 1
 }
 
 fn read_time(cell: Str, column_name: Str) -> Minute {

@@ -47,3 +47,23 @@ expect complaint_about("notice,4/2/2027 8:00,")
 expect complaint_about("notice,2027-02-04 08:00,,extra") != "no complaint"
 expect read("event,start,end\n") fails Mistake { line: 1, .. }
 expect read("") fails Mistake { line: 1, .. }
+
+test "a row isn't lost between two ditto marks" {
+  text = each(
+    "event,from,to,remarks\nnotice,2027-02-04 08:00,,\"\nnotice,2027-02-04 09:00,,\"\n",
+    "event,remarks,from,to\nnotice,\",2027-02-04 08:00,\nnotice,\",2027-02-04 09:00,\n",
+    "remarks,event,from,to\r\n\",notice,2027-02-04 08:00,\r\n\",notice,2027-02-04 09:00,\r\n",
+  )
+
+  expect read(text) fails Mistake {
+    line: 2,
+    message: "a \" here isn't closed until a later row, which would be lost",
+  }
+}
+
+test "a remark may have several lines, which count toward a later mistake's line" {
+  text =
+    "event,from,to,remarks\nnotice,1970-01-01 00:30,,\"by radio,\n1970-01-01 00:40, by mail\"\n"
+  expect read(text).rows["notice"] == [Span { from: 30, to: 30 }]
+  expect read("{text}\nnotise,1970-01-01 00:50,,\n") fails Mistake { line: 5, .. }
+}
