@@ -102,6 +102,25 @@ test "a mistake is reported with its file and line, and no statement is printed"
   })
 }
 
+test "a bill that can't be worked out is blamed on the contract" with scenarios {
+  with_files(mixed_rates, "event,from,to\n", () => {
+    expect run_command("contract log") == CommandResult {
+      exit_code: 1,
+      stderr: "laytime: contract:4: the clock never starts: clause 2 doesn't apply, because the "
+        + "log has no 'notice'\n",
+    }
+
+    write_file("contract", mixed_rates.replace("1,250.50", "9,000,000,000,000,000"))
+    write_file(
+      "log",
+      "event,from,to\nnotice,2027-03-01 08:00,\nloading,2027-03-01 09:00,2027-03-03 09:00\n",
+    )
+
+    expect run_command("contract log")
+      == CommandResult { exit_code: 1, stderr: "laytime: contract: the amount owed is too large\n" }
+  })
+}
+
 test "a missing file or operand exits with 2" with scenarios {
   with_files(rain_clauses, rain_log, () => {
     expect run_command("contract x")

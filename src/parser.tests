@@ -70,6 +70,32 @@ expect complaint_about("clause 5: excuse rain until loading")
 expect complaint_about("clause 5: excuse rain loading").ends_with("but found 'loading'")
 expect complaint_about("clause 5: excuse {"not ".repeat(1000)} rain") == "this is nested too deeply"
 
+expect complaint_about("clause: excuse rain") == "expected the clause's number, but found ':'"
+expect complaint_about("periods 5") == "expected a name, but found '5'"
+expect complaint_about(`title "A" title "B"`) == "the contract already has a title"
+expect complaint_about("title A") == "expected a title in double quotes, but found 'A'"
+
+// Between them, these use every keyword of a rule.
+const rules: List<Text> = [
+  "despatch USD 9,000 per day",
+  "start at next 08:00 while Monday to Friday from notice if notice is during 12:00 to 24:00",
+  "stop at later of end of loading , 2 hours after start of rain",
+  "stop at 2027-02-04 08:00",
+  "excuse rain lasting at least 1 hour 30 minutes unless loading until the allowance is spent",
+  "excuse first 2 hours of each rain or 7 hours before 2027-02-06 or 1 day after Sunday",
+  "excuse not loading once the allowance is spent",
+]
+
+test "a rule with any word misspelled, or a stray one, is refused with its line" {
+  rule = each(rules)
+  expect complaint_about("clause 5: {rule}") == "no complaint"
+
+  var words = rule.words().map(word => "{word}")
+  at = each(0..words.size)
+  words[at] = each("{words[at]}x", "x{words[at]}", "x {words[at]}", "{words[at]} x")
+  expect complaint_about("clause 5: {words.join(" ")}") != "no complaint"
+}
+
 test "a contract can't leave out a clause that the bill needs" {
   var lines = basic.lines()
   _ = lines.remove(each(2..6))

@@ -48,6 +48,19 @@ expect complaint_about("notice,2027-02-04 08:00,,extra") != "no complaint"
 expect read("event,start,end\n") fails Mistake { line: 1, .. }
 expect read("") fails Mistake { line: 1, .. }
 
+test "a slip in any cell of any row is refused with its line" {
+  var rows: List<List<Text>> = [
+    ["heavy rain", "2027-02-04 08:00", "2027-02-04 09:00"],
+    ["notice", "2027-02-04 08:00", ""],
+    ["heavy rain", "2027-02-04 10:00", "2027-02-04 24:00"],
+  ]
+
+  (row, cell) = (each(0..3), each(0..3))
+  rows[row][cell] = each("{rows[row][cell]}x", "#{rows[row][cell]}", "2027-02-30 08:00", "09:00")
+  text = rows.map(cells => cells.join(",")).join("\n")
+  expect read("event,from,to\n{text}") fails Mistake(mistake) and mistake.line == row + 2
+}
+
 test "a row isn't lost between two ditto marks" {
   text = each(
     "event,from,to,remarks\nnotice,2027-02-04 08:00,,\"\nnotice,2027-02-04 09:00,,\"\n",

@@ -31,5 +31,10 @@ expect_text err 'the clock never starts'
 expect_exit 2 "$PROGRAM" "$examples/rain.clauses" missing
 expect_text err 'no such file or folder'
 
+if [ -w /dev/full ]; then
+  expect_exit 3 sh -c '"$@" > /dev/full' - "$PROGRAM" "$examples/rain.clauses" "$examples/rain.csv"
+  expect_text err 'the statement is incomplete'
+fi
+
 expect_exit 0 "$PROGRAM" --help
 expect_text out usage
