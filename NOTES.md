@@ -41,4 +41,5 @@
 - A log's remark may have several lines, but not one that reads as another row, with a time in the
   `from` column. That's refused, since two ditto marks (`"`) would otherwise swallow a row.
 - Commas in a number have to group thousands. A log's time may have seconds only if they're `:00`.
-- A phrase can be nested 200 deep, and a chain of definitions 1,000.
+- A phrase can be nested 200 deep, and a chain of definitions 1,000. The phrases between one
+  definition and the next count toward the 1,000.

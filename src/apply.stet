@@ -22,7 +22,6 @@ pub fn apply(contract: Contract, log: PortLog) -> Outcome {
   outcome_of(contract, log) catch e {
     fail match e {
       Mistake(mistake) => mistake
-      TooDeep(_) => Mistake { message: "the definitions are nested too deeply" }
       bill.AmountTooLarge(_) => Mistake { message: "the amount owed is too large" }
     }
   }
@@ -35,7 +34,9 @@ fn outcome_of(contract: Contract, log: PortLog) -> Outcome {
   stop = earliest(facts, contract.stops, "stops", edit unused)
   call = whole_call(log, start.at, stop.at)
   excuses = contract.excuses.map(clause => Excuse {
-    periods: facts.periods(clause.rule.condition, call),
+    periods: facts.periods(clause.rule.condition, call) catch TooDeep(_) {
+      fail too_deep(clause.heading)
+    },
     phase: clause.rule.phase,
   })
 
@@ -49,7 +50,8 @@ fn outcome_of(contract: Contract, log: PortLog) -> Outcome {
 fn earliest(facts: Facts, clauses: [Clause<Time>], verb: Str, edit unused: List<Unused>) -> Turn {
   var turns = List<Turn>(), passed_over = List<Unused>()
   for clause in clauses {
-    at = facts.minute(clause.rule) catch NeverCame { reason } {
+    at = facts.minute(clause.rule) catch e {
+      NeverCame { reason } = e else fail too_deep(clause.heading)
       passed_over.push(Unused { clause: clause.heading, reason })
       continue
     }
@@ -64,6 +66,10 @@ fn earliest(facts: Facts, clauses: [Clause<Time>], verb: Str, edit unused: List<
 
   unused.append(passed_over)
   first
+}
+
+fn too_deep(clause: Heading) -> Mistake {
+  Mistake { line: clause.line, message: "the definitions are nested too deeply" }
 }
 
 pub fn explain(unused: Unused) -> Text {

@@ -76,11 +76,13 @@ test "a definition stands for its whole condition" {
   expect hours_counted(clauses, "rain,2027-02-04 12:45,2027-02-04 19:00") == "11:15"
 }
 
-test "a chain of definitions that would overflow the stack is refused" {
-  var clauses = "define d0 = rain"
-  for level in 0..2000 { clauses.add(" define d{level + 1} = d{level}") }
-  expect run("{clauses} clause 5: excuse d2000", "") fails Mistake {
+test "a chain of 1,000 definitions is followed, and a longer one is refused with its clause's line" {
+  var chain = "define d1 = 10:00 to 11:00"
+  for level in 1..2000 { chain.add(" define d{level + 1} = d{level}") }
+  rule = each("excuse @", "stop at next @ from notice", "stop at notice if notice is during @")
+  expect run("{chain} clause 5: {rule.replace("@", "d1000")}", "") succeeds
+  expect run("{chain} clause 5: {rule.replace("@", each("d1001", "d2000"))}", "") fails Mistake {
+    line: 7,
     message: "the definitions are nested too deeply",
-    ..,
   }
 }

@@ -13,7 +13,8 @@ pub data NeverCame { reason: Text }
 
 // Returns the minutes of the window in which the condition holds.
 pub fn Facts.periods(self, condition: Condition, window: Span) -> Periods {
-  max_depth 1000  // The parser limits one phrase, but definitions can be chained.
+  // The parser limits one phrase, but definitions can be chained. This allows 1,000 of them.
+  max_depth 1001
 
   match condition {
     :logged(event) => {

@@ -70,6 +70,13 @@ expect complaint_about("clause 5: excuse rain until loading")
 expect complaint_about("clause 5: excuse rain loading").ends_with("but found 'loading'")
 expect complaint_about("clause 5: excuse {"not ".repeat(1000)} rain") == "this is nested too deeply"
 
+test "a phrase can be nested 200 deep, and no deeper" {
+  (rule, layer, core) = each(("excuse", "not ", "rain"), ("start", "1 hour after ", "notice"))
+  expect complaint_about("clause 5: {rule} {layer.repeat(200)}{core}") == "no complaint"
+  expect complaint_about("clause 5: {rule} {layer.repeat(201)}{core}")
+    == "this is nested too deeply"
+}
+
 expect complaint_about("clause: excuse rain") == "expected the clause's number, but found ':'"
 expect complaint_about("periods 5") == "expected a name, but found '5'"
 expect complaint_about(`title "A" title "B"`) == "the contract already has a title"

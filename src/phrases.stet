@@ -4,8 +4,9 @@ import ./dates
 import ./mistake { Mistake }
 import ./words { Words }
 
-// This only keeps the parser within its stack. No real clause comes near it.
-const max_nesting = 200
+// This only keeps the parser within its stack. No real clause comes near it. It allows 200 phrases
+// around the innermost.
+const max_nesting = 201
 
 // The words that would be ambiguous as the name of an event.
 const reserved = """
