@@ -1,10 +1,18 @@
 // Works out when a contract's conditions held, and when its times fell, in one port call.
+//
+// meaning.stet says what they mean, a minute at a time. The code works on whole spans, and is
+// proved to agree with it.
+part meaning, facts_lemmas
+
 import ./calendar { Length, Minute }
 import ./contract { Condition, Cycle, SpellPart, Time }
-import ./periods { Periods, Span }
+import ./periods { Periods, Span, covers }
 import ./port_log { PortLog }
 
 const all_time = Span { from: calendar.first_minute, to: calendar.last_minute }
+
+// The parser limits one phrase, but definitions can be chained. This allows 1,000 of them.
+const max_levels = 1001
 
 pub data Facts { definitions: read Map<Text, Condition>, log: read PortLog }
 
@@ -13,9 +21,29 @@ pub data NeverCame { reason: Text }
 
 // Returns the minutes of the window in which the condition holds.
 pub fn Facts.periods(self, condition: Condition, window: Span) -> Periods {
-  // The parser limits one phrase, but definitions can be chained. This allows 1,000 of them.
-  max_depth 1001
+  claim fails == not is_shallow(self, condition)
+  claim if succeeds {
+    every minute: Int {
+      covers(result.spans, minute) == (window.has(minute) and holds(self, condition, minute))
+    }
+  }
 
+  @periods_within(condition, window, max_levels)
+}
+
+fn Facts.periods_within(self, condition: Condition, window: Span, levels: Int) -> Periods {
+  claim fails == not fits_within(self, condition, levels)
+  claim if succeeds {
+    every minute: Int {
+      covers(result.spans, minute)
+        == (window.has(minute) and holds_within(self, condition, minute, levels))
+    }
+  }
+
+  decreases levels
+
+  if levels <= 0 { fail TooDeep {} }
+  below = levels - 1
   match condition {
     :logged(event) => {
       rows = @log.rows.get(event) else return Periods.of([])
@@ -23,25 +51,69 @@ pub fn Facts.periods(self, condition: Condition, window: Span) -> Periods {
     }
     :between(span) => Periods.of([window.clip(span.from, span.to)])
     :repeating(cycle, offset, length) => repeats(cycle, offset, length, window)
-    :defined(name) => @periods(@definitions[name], window)
-    :any_of(parts) => Periods.of(parts.flat_map(part => @periods(part, window).spans))
+    :defined(name) => @periods_within(@definitions[name], window, below)
+    :any_of(parts) => {
+      var spans = List<Span>()
+      for at, part in parts {
+        invariant every done in parts[..at] { fits_within(self, done, below) }
+        invariant every minute: Int {
+          covers(spans, minute)
+            == (window.has(minute)
+              and any done in parts[..at] { holds_within(self, done, minute, below) })
+        }
+
+        spans.extend(@periods_within(part, window, below).spans)
+      }
+
+      Periods.of(spans)
+    }
     :all_of(parts) => {
       var common = Periods.of([window])
-      for part in parts { common = common.intersection(@periods(part, window), window) }
+      for at, part in parts {
+        invariant every done in parts[..at] { fits_within(self, done, below) }
+        invariant every minute: Int {
+          covers(common.spans, minute)
+            == (window.has(minute)
+              and every done in parts[..at] { holds_within(self, done, minute, below) })
+        }
+
+        common = common.intersection(@periods_within(part, window, below), window)
+      }
+
       common
     }
-    :outside(inner) => @periods(inner, window).gaps(window)
+    :outside(inner) => @periods_within(inner, window, below).gaps(window)
     :per_spell(part, length, inner) => {
       // Spells outside the window can reach into it. Those that are cut off this far away either
       // can't, or are known to be long enough.
       wider = all_time.clip(window.from - length, window.to + length)
-      spells = @periods(inner, wider).spans
-      Periods.of(spells.filter_map(spell => part_of(spell, part, length, window)))
+      parts_of(@periods_within(inner, wider, below), part, length, window)
     }
   }
 }
 
+fn parts_of(spells: Periods, part: SpellPart, length: Length, window: Span) -> Periods {
+  claim every minute: Int {
+    covers(result.spans, minute)
+      == (window.has(minute) and is_in_part(spells.spans, part, length, minute))
+  }
+
+  prove every minute: Int {
+    is_in_part(spells.spans, part, length, minute)
+      == any spell in spells.spans { is_in_part_of(spell, part, length, minute) }
+  } by {
+    parts_are_of_spells(spells, part, length, minute)
+  }
+
+  Periods.of(spells.spans.filter_map(spell => part_of(spell, part, length, window)))
+}
+
 fn part_of(spell: Span, part: SpellPart, length: Length, window: Span) -> Span? {
+  claim every minute: Int {
+    (result is some(span) and span.has(minute))
+      == (window.has(minute) and is_in_part_of(spell, part, length, minute))
+  }
+
   match part {
     :before => window.clip(spell.from - length, spell.from)
     :opening => window.clip(spell.from, min(spell.from + length, spell.to))
@@ -51,9 +123,23 @@ fn part_of(spell: Span, part: SpellPart, length: Length, window: Span) -> Span? 
 }
 
 fn repeats(cycle: Cycle, offset: Length, length: Length, window: Span) -> Periods {
+  claim every minute: Int {
+    covers(result.spans, minute)
+      == (window.has(minute) and (minute - offset).floor_mod(cycle) < length)
+  }
+
   // The latest that begins by the start of the window. None is longer than a cycle.
   var from = window.from - (window.from - offset).floor_mod(cycle), spans = List<Span>()
   while from < window.to {
+    invariant (from - offset).floor_mod(cycle) == 0
+    invariant every minute: Int {
+      is_met = window.has(minute) and (minute - offset).floor_mod(cycle) < length
+      if covers(spans, minute) { is_met } else { not is_met or minute >= from }
+    }
+
+    invariant from > window.from - cycle
+
+    prove every minute in from..from + cycle { (minute - offset).floor_mod(cycle) == minute - from }
     spans.push(window.clip(from, from + length))
     from += cycle
   }
