@@ -148,6 +148,10 @@ fn repeats(cycle: Cycle, offset: Length, length: Length, window: Span) -> Period
 }
 
 pub fn Facts.minute(self, time: Time) -> Minute {
+  claim if succeeds { time_meant(self, time) == result }
+  claim if fails NeverCame(_) { time_meant(self, time) is none }
+  claim if fails TooDeep(_) { not is_shallow_time(self, time) }
+
   match time {
     :start_of(event) => @extent(event).from
     :end_of(event) => @extent(event).to
@@ -169,10 +173,24 @@ pub fn Facts.minute(self, time: Time) -> Minute {
 
 // Returns the first minute in which the condition holds, starting with `from` itself.
 fn Facts.next_minute(self, condition: Condition, from: Minute) -> Minute {
+  claim if succeeds { first_from(self, condition, from) == result }
+  claim if fails NeverCame(_) { first_from(self, condition, from) is none }
+  claim if fails TooDeep(_) { not is_shallow(self, condition) }
+
   // It's nearly always within days, but may be after the log ends, or never.
   var window = all_time.clip(from, from + calendar.week)
   while window.length() > 0 {
-    if @periods(condition, window).spans.first() is some(spell) { return spell.from }
+    invariant from <= window.from and (window.from < window.to or window.to == calendar.last_minute)
+    invariant every minute in from..window.from { not holds(self, condition, minute) }
+
+    found = @periods(condition, window)
+    if found.spans.first() is some(spell) {
+      prove covers(found.spans, spell.from)
+      prove window.has(spell.from) and holds(self, condition, spell.from)
+      prove every minute in from..spell.from { not holds(self, condition, minute) }
+      return spell.from
+    }
+
     window = all_time.clip(window.to, window.to + 2 * window.length())
   }
 

@@ -1,4 +1,4 @@
-// What a contract's conditions mean, a minute at a time. None of this is run.
+// What a contract's conditions and times mean, a minute at a time. None of this is run.
 part of facts
 
 pub spec fn holds(facts: Facts, condition: Condition, minute: Int) -> Bool {
@@ -53,5 +53,48 @@ pub spec fn fits_within(facts: Facts, condition: Condition, levels: Int) -> Bool
       facts.definitions.get(name) is some(meant) and fits_within(facts, meant, levels - 1)
     :any_of(parts) | :all_of(parts) => every part in parts { fits_within(facts, part, levels - 1) }
     :outside(inner) | :per_spell(_, _, inner) => fits_within(facts, inner, levels - 1)
+  }
+}
+
+// When a time falls, or none if it never comes.
+pub spec fn time_meant(facts: Facts, time: Time) -> Int? {
+  match time {
+    :start_of(event) => (try facts.log.rows.get(event)).map(row => row.from).min()
+    :end_of(event) => (try facts.log.rows.get(event)).map(row => row.to).max()
+    :fixed(at) => at
+    :after(delay, earlier) => {
+      at = (try time_meant(facts, earlier)) + delay
+      if at <= calendar.last_minute { at } else { none }
+    }
+    :next(condition, from) => first_from(facts, condition, try time_meant(facts, from))
+    :later(first, second) => max(try time_meant(facts, first), try time_meant(facts, second))
+    :only_if(inner, tested, during) => if holds(facts, during, try time_meant(facts, tested)) {
+      time_meant(facts, inner)
+    } else {
+      none
+    }
+  }
+}
+
+pub spec fn first_from(facts: Facts, condition: Condition, from: Int) -> Int? {
+  claim if result is some(at) { from <= at and holds(facts, condition, at) }
+  claim every minute in from..(result else calendar.last_minute) {
+    not holds(facts, condition, minute)
+  }
+
+  decreases calendar.last_minute - from
+
+  if from >= calendar.last_minute { return none }
+  if holds(facts, condition, from) { from } else { first_from(facts, condition, from + 1) }
+}
+
+pub spec fn is_shallow_time(facts: Facts, time: Time) -> Bool {
+  match time {
+    :start_of(_) | :end_of(_) | :fixed(_) => true
+    :after(_, earlier) => is_shallow_time(facts, earlier)
+    :next(condition, from) => is_shallow(facts, condition) and is_shallow_time(facts, from)
+    :later(first, second) => is_shallow_time(facts, first) and is_shallow_time(facts, second)
+    :only_if(inner, tested, during) =>
+      is_shallow(facts, during) and is_shallow_time(facts, inner) and is_shallow_time(facts, tested)
   }
 }
