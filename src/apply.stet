@@ -1,8 +1,10 @@
 // Runs a contract's clauses over a log.
+part apply_rules
+
 import ./bill { Bill }
 import ./calendar { Minute }
 import ./contract { Clause, Contract, Heading, Time }
-import ./facts { Facts, NeverCame }
+import ./facts { Facts, NeverCame, is_shallow_time, time_meant }
 import ./mistake { Mistake }
 import ./periods { Span }
 import ./port_log { PortLog }
@@ -48,8 +50,23 @@ fn outcome_of(contract: Contract, log: PortLog) -> Outcome {
 
 // Of the clauses that give a time, the earliest decides, and of those that tie, the first written.
 fn earliest(facts: Facts, clauses: [Clause<Time>], verb: Str, edit unused: List<Unused>) -> Turn {
+  claim if succeeds { is_earliest(facts, clauses, result) }
+  claim if succeeds {
+    unused.map(each => each.clause)
+      == (old unused).map(each => each.clause) + never_came(facts, clauses)
+  }
+
+  claim if fails { not can_decide(facts, clauses) }
+
   var turns = List<Turn>(), passed_over = List<Unused>()
-  for clause in clauses {
+  for index, clause in clauses {
+    invariant passed_over.map(each => each.clause) == never_came(facts, clauses[..index])
+    invariant if turns.min_by(turn => turn.at) is some(turn) {
+      is_earliest(facts, clauses[..index], turn)
+    } else {
+      every done in clauses[..index] { time_meant(facts, done.rule) is none }
+    }
+
     at = facts.minute(clause.rule) catch e {
       NeverCame { reason } = e else fail too_deep(clause.heading)
       passed_over.push(Unused { clause: clause.heading, reason })
@@ -78,7 +95,7 @@ pub fn explain(unused: Unused) -> Text {
 
 // The statement covers all that was logged, and all the time that the clock ran.
 fn whole_call(log: PortLog, start: Minute, stop: Minute) -> Span {
-  claim result.from <= start and result.from <= stop <= result.to
+  claim is_whole_call(log, start, stop, result)
 
   var from = min(start, stop), to = stop
   for event, _ in log.rows {
