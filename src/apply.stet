@@ -3,10 +3,10 @@ part apply_rules
 
 import ./bill { Bill }
 import ./calendar { Minute }
-import ./contract { Clause, Contract, Heading, Time }
-import ./facts { Facts, NeverCame, is_shallow_time, time_meant }
+import ./contract { Clause, Contract, Exception, Heading, Time }
+import ./facts { Facts, NeverCame, holds, is_shallow, is_shallow_time, time_meant }
 import ./mistake { Mistake }
-import ./periods { Span }
+import ./periods { Span, covers }
 import ./port_log { PortLog }
 import ./timesheet { Excuse, Terms, Timesheet }
 
@@ -16,11 +16,47 @@ pub data Turn { at: Minute, clause: Heading }
 // A start or stop clause that gave no time, and why.
 pub data Unused { clause: Heading, reason: Text }
 
-// Each stretch's answers are in the order of the contract's excuses.
-pub data Outcome { start: Turn, stop: Turn, unused: List<Unused>, sheet: Timesheet, bill: Bill }
+// Each stretch's answers are in the order of the contract's excuses. `terms` is what the sheet was
+// counted from, and is only there for claims to name.
+pub data Outcome {
+  start: Turn,
+  stop: Turn,
+  unused: List<Unused>,
+  sheet: Timesheet,
+  bill: Bill,
+  terms: ProofOnly<Terms>,
+}
 
 // A mistake that this fails with is in the contract, or at least has its line there.
 pub fn apply(contract: Contract, log: PortLog) -> Outcome {
+  spec facts = Facts { definitions: contract.definitions, log }
+
+  // The earliest clause that applies starts the clock, or stops it. Each that doesn't is reported.
+  claim if succeeds {
+    is_earliest(facts, contract.starts, result.start)
+      and is_earliest(facts, contract.stops, result.stop)
+      and result.unused.map(each => each.clause)
+        == never_came(facts, contract.starts) + never_came(facts, contract.stops)
+  }
+
+  // The sheet is counted from the contract's own terms, so all that `count` claims is true of them.
+  claim if succeeds {
+    are_terms_of(facts, contract, result.start.at, result.stop.at, result.terms)
+      and result.sheet == timesheet.count(result.terms)
+  }
+
+  // The bill is for that sheet's total, at the contract's rates.
+  claim if succeeds {
+    result.bill == bill.settle(
+      result.sheet.counted,
+      contract.allowance.rule,
+      contract.demurrage.rule,
+      contract.despatch?.rule,
+    )
+  }
+
+  claim if can_bill(facts, contract) { never fails }
+
   outcome_of(contract, log) catch e {
     fail match e {
       Mistake(mistake) => mistake
@@ -35,17 +71,24 @@ fn outcome_of(contract: Contract, log: PortLog) -> Outcome {
   start = earliest(facts, contract.starts, "starts", edit unused)
   stop = earliest(facts, contract.stops, "stops", edit unused)
   call = whole_call(log, start.at, stop.at)
-  excuses = contract.excuses.map(clause => Excuse {
-    periods: facts.periods(clause.rule.condition, call) catch TooDeep(_) {
-      fail too_deep(clause.heading)
-    },
-    phase: clause.rule.phase,
-  })
+  excuses = contract.excuses.map(clause => excuse_in(facts, clause, call))
 
   allowance = contract.allowance.rule
-  sheet = timesheet.count(Terms { call, start: start.at, stop: stop.at, allowance, excuses })
+  terms = Terms { call, start: start.at, stop: stop.at, allowance, excuses }
+  sheet = timesheet.count(terms)
   owed = bill.settle(sheet.counted, allowance, contract.demurrage.rule, contract.despatch?.rule)
-  Outcome { start, stop, unused, sheet, bill: owed }
+  Outcome { start, stop, unused, sheet, bill: owed, terms: proof_only(terms) }
+}
+
+fn excuse_in(facts: Facts, clause: Clause<Exception>, call: Span) -> Excuse {
+  claim fails == not is_shallow(facts, clause.rule.condition)
+  claim if succeeds { is_excuse_of(facts, clause.rule, call, result) }
+
+  periods = facts.periods(clause.rule.condition, call) catch TooDeep(_) {
+    fail too_deep(clause.heading)
+  }
+
+  Excuse { periods, phase: clause.rule.phase }
 }
 
 // Of the clauses that give a time, the earliest decides, and of those that tie, the first written.

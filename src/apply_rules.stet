@@ -37,3 +37,37 @@ pub spec fn is_whole_call(log: PortLog, start: Int, stop: Int, call: Span) -> Bo
       any row in rows { row.to == call.to }
     })
 }
+
+pub spec fn is_excuse_of(facts: Facts, rule: Exception, call: Span, excuse: Excuse) -> Bool {
+  excuse.phase == rule.phase and every minute in call.from..call.to {
+    covers(excuse.periods.spans, minute) == holds(facts, rule.condition, minute)
+  }
+}
+
+pub spec fn are_terms_of(
+  facts: Facts,
+  contract: Contract,
+  start: Int,
+  stop: Int,
+  terms: Terms,
+) -> Bool {
+  terms.start == start
+    and terms.stop == stop
+    and terms.allowance == contract.allowance.rule
+    and is_whole_call(facts.log, start, stop, terms.call)
+    and terms.excuses.size == contract.excuses.size
+    and every index, clause in contract.excuses {
+      is_excuse_of(facts, clause.rule, terms.call, terms.excuses[index])
+    }
+}
+
+// The clock starts and stops, no definitions go too deep, and no rate could make an amount too
+// large.
+pub spec fn can_bill(facts: Facts, contract: Contract) -> Bool {
+  longest = calendar.last_minute - calendar.first_minute
+  can_decide(facts, contract.starts)
+    and can_decide(facts, contract.stops)
+    and (every clause in contract.excuses { is_shallow(facts, clause.rule.condition) })
+    and not bill.is_too_large(longest, contract.demurrage.rule)
+    and not (contract.despatch is some(clause) and bill.is_too_large(longest, clause.rule))
+}
