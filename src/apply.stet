@@ -1,5 +1,5 @@
 // Runs a contract's clauses over a log.
-part apply_rules
+part apply_rules, apply_harms
 
 import ./bill { Bill }
 import ./calendar { Minute }

@@ -1,4 +1,4 @@
-// What must never happen to the owner or the charterer, whatever the clauses say. Nothing calls
+// What must never happen to the owner or the charterer, whatever the clauses say. No code calls
 // these proofs.
 part of timesheet
 
@@ -19,6 +19,14 @@ proof fn tiles_hold_once(stretches: [Stretch], from: Int, to: Int, minute: Int) 
   if stretches.last() is some(last) {
     tiles_hold_once(stretches[..stretches.size - 1], from, last.span.from, minute)
   }
+}
+
+// No more time is ever counted than the clock has run.
+pub proof fn never_more_than_the_clock_ran(terms: Terms, minute: Int) {
+  claim used_before(terms, minute) <= max(min(minute, terms.stop) - terms.start, 0)
+  decreases minute - terms.call.from
+
+  if minute > terms.call.from { never_more_than_the_clock_ran(terms, minute - 1) }
 }
 
 // The second terms differ only in their excuses, and have all of the first's, in any order.
