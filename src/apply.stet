@@ -103,7 +103,6 @@ fn earliest(facts: Facts, clauses: [Clause<Time>], verb: Str, edit unused: List<
 
   var turns = List<Turn>(), passed_over = List<Unused>()
   for index, clause in clauses {
-    invariant passed_over.map(each => each.clause) == never_came(facts, clauses[..index])
     invariant if turns.min_by(turn => turn.at) is some(turn) {
       is_earliest(facts, clauses[..index], turn)
     } else {

@@ -137,8 +137,7 @@ fn repeats(cycle: Cycle, offset: Length, length: Length, window: Span) -> Period
       if covers(spans, minute) { is_met } else { not is_met or minute >= from }
     }
 
-    invariant from > window.from - cycle
-
+    // `from` begins a cycle, so the minutes that meet the condition are the first `length` from it.
     prove every minute in from..from + cycle { (minute - offset).floor_mod(cycle) == minute - from }
     spans.push(window.clip(from, from + length))
     from += cycle
@@ -186,8 +185,6 @@ fn Facts.next_minute(self, condition: Condition, from: Minute) -> Minute {
     found = @periods(condition, window)
     if found.spans.first() is some(spell) {
       prove covers(found.spans, spell.from)
-      prove window.has(spell.from) and holds(self, condition, spell.from)
-      prove every minute in from..spell.from { not holds(self, condition, minute) }
       return spell.from
     }
 

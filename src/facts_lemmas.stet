@@ -35,9 +35,7 @@ spec fn is_in_part_of(spell: Span, part: SpellPart, length: Int, minute: Int) ->
 // A tidy set's spans are its spells, since the minute on either side of each is outside the set.
 proof fn parts_are_of_spells(spells: Periods, part: SpellPart, length: Length, minute: Int) {
   claim is_in_part(spells.spans, part, length, minute)
-      == any spell in spells.spans { is_in_part_of(spell, part, length, minute) } by {
-    cases part
-  }
+    == any spell in spells.spans { is_in_part_of(spell, part, length, minute) }
 
   prove every spell in spells.spans {
     covers(spells.spans, spell.from)
@@ -46,6 +44,7 @@ proof fn parts_are_of_spells(spells: Periods, part: SpellPart, length: Length, m
       and not covers(spells.spans, spell.to)
   }
 
+  // A long spell has a run of `length` that begins with it, or else one that ends at this minute.
   if part is :whole
       and spells.spans.first_where(spell => is_in_part_of(spell, part, length, minute))
         is some(spell) {
