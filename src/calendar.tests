@@ -15,6 +15,7 @@ test "what isn't a whole minute of local time is refused" {
     "2027-02-04 08:60",
     "2027-02-04 08:3",
     "2027-02-04 0830",
+    "2027-02-04 008:30",
     "2027-02-04 :30",
     "2027-02-04 -8:30",
     "2027-02-04 08:30:15",

@@ -79,6 +79,15 @@ test "the summary gives the time over or saved, at the contract's own rate" with
   })
 }
 
+test "a title can't send control characters to the terminal" with scenarios {
+  contract = "title \"MV \u{1b}[2J\"\n" + mixed_rates.replace("clause 1", "clause 1 \"\u{1b}[8m\"")
+  log = "event,from,to\nnotice,2027-03-01 08:00,\nloading,2027-03-01 09:00,2027-03-01 10:00\n"
+  with_files(contract, log, () => {
+    stdout = run_command("contract log").stdout
+    expect stdout.starts_with("MV \u{fffd}[2J\n") and not stdout.has('\u{1b}')
+  })
+}
+
 test "a ship that finishes within its notice time gets a note" with scenarios {
   log = "event,from,to\nnotice,2027-03-01 02:00,\nloading,2027-03-01 03:00,2027-03-01 07:00\n"
   with_files(rain_clauses, log, () => {

@@ -48,6 +48,12 @@ pub fn complaint_about(line: Str) -> Text {
 
 expect complaint_about("clause 4: excuse rain") == "there's already a clause 4"
 expect complaint_about("clause 5: allow 1 day") == "clause 1 already sets the allowance"
+expect complaint_about("clause 5: demurrage USD 1 per day") == "clause 4 already sets demurrage"
+
+expect complaint_about("clause 5: despatch USD 1 per day clause 6: despatch USD 2 per day")
+  == "clause 5 already sets despatch"
+
+expect complaint_about("periods hoses-off, Hoses_Off") == "'hoses-off' is already declared"
 expect complaint_about("moments Rain") == "'rain' is already declared"
 expect complaint_about("define wet = rain or wet") == "'wet' isn't declared above"
 expect complaint_about("define wet = rain periods wet") == "'wet' is already declared"

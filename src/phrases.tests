@@ -30,14 +30,18 @@ expect condition_in("rain or snow while loading") == condition_in("(rain or snow
 expect condition_in("loading unless rain or snow")
   == condition_in("loading while not (rain or snow)")
 
+expect condition_in("rain while snow while loading")
+  == :all_of([:logged("rain"), :logged("snow"), :logged("loading")])
+
 expect condition_in("(".repeat(1000)) fails TooDeep {}
 
-table Unclear | text: Str                        | message: Str {
-  conjunction | "rain and snow"                  | "'and' is ambiguous: write 'or' for either, or 'while' for both at once"
-  reach       | "rain unless snow while loading" | "use parentheses to show how much 'unless' covers"
-  misspelled  | "rian"                           | "'rian' isn't declared above"
-  moment      | "notice"                         | "'notice' is a moment, so no minutes are during it"
-  unclosed    | "(rain"                          | "expected ')', but found the end of the file"
+table Unclear | text: Str                         | message: Str {
+  conjunction | "rain and snow"                   | "'and' is ambiguous: write 'or' for either, or 'while' for both at once"
+  reach       | "rain unless snow while loading"  | "use parentheses to show how much 'unless' covers"
+  two_unless  | "rain unless snow unless loading" | "use parentheses to show how much 'unless' covers"
+  misspelled  | "rian"                            | "'rian' isn't declared above"
+  moment      | "notice"                          | "'notice' is a moment, so no minutes are during it"
+  unclosed    | "(rain"                           | "expected ')', but found the end of the file"
 }
 
 test "an unclear condition is refused" {

@@ -41,6 +41,9 @@ expect complaint_about("heavy rain,2027-02-04 08:00,2027-02-04 07:59")
 expect complaint_about("notice,2027-02-04 08:00,2027-02-04 09:00")
   == "'notice' is a moment, so leave its 'to' empty"
 
+expect complaint_about("notice,2027-02-04 08:00,2027-02-04 07:00")
+  == "'notice' is a moment, so leave its 'to' empty"
+
 expect complaint_about("notice,4/2/2027 8:00,")
   == "'from' has to be a time such as 2027-02-04 08:30, but is '4/2/2027 8:00'"
 
