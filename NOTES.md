@@ -26,7 +26,7 @@
 
 ## Other rules
 - The statement runs from the first logged time to the last, and further if the clock starts earlier
-  or stops later.
+  or stops later. If the clock stops before all of those, the statement begins at the stop.
 - A start or stop clause doesn't apply if its event wasn't logged, its `if` isn't met, or what it
   waits for never comes. The statement notes each one. If none applies, there's no statement.
 - Of start or stop clauses that tie, the one that's written first is cited.
@@ -42,6 +42,8 @@
   Half a minute of a cargo's allowance goes up too.
 - A log's remark may have several lines, but not one that reads as another row, with a time in the
   `from` column. That's refused, since two ditto marks (`"`) would otherwise swallow a row.
+- A contract's lines may end with LF, CR LF or CR. A log's may not end with CR alone.
+- A clause's number is kept as it's written, so 6(a) and 6(A) are different clauses.
 - Commas in a number have to group thousands. A log's time may have seconds only if they're `:00`.
 - A phrase can be nested 200 deep, and a chain of definitions 1,000. The phrases between one
   definition and the next count toward the 1,000.

@@ -133,8 +133,19 @@ holidays" means `or`.
 | `later of TIME, TIME` | Whichever is later. Both have to come. |
 
 ## What's proved, and what's tested
-Given the allowance, when the clock starts and stops, and the minutes that meet each excuse's
-condition, it's proved that:
+The proofs begin with a contract and a log that have been read, and end with the stretches and the
+bill, before they're printed. They cover each run that finishes without a crash.
+
+**From the clauses and the log to the clock.** src/meaning.stet says, a minute at a time, what each
+kind of condition and time means. It's proved that:
+- Each excuse covers just the minutes that its condition means, and each start or stop clause gives
+  just the time that it means. So `next` never skips a minute, or gives up on one that comes.
+- The earliest start and the earliest stop that apply are used, and of those that tie, the first
+  written. The clauses that are reported as not applying are just those that give no time.
+- The stretches span every logged row, the stop, and the start unless that's after the stop, and go
+  no further.
+
+**From the clock to the stretches.** With those times and excuses, and the contract's allowance:
 - Every minute of the call is in exactly one stretch, and no two stretches in a row have the same
   verdict and the same answer from every excuse.
 - Each stretch's verdict, and each excuse's answer, is right for every minute in it. So a clause
@@ -144,10 +155,27 @@ condition, it's proved that:
 - The laytime stretches add up to the allowance, or to the total if that's less.
 - Repeating or reordering excuses doesn't change the total, and another excuse never raises it.
 
-It's also proved that merging a log's overlapping rows neither gains nor loses a minute, that
-demurrage is owed just when the total is over the allowance, and that demurrage and despatch are the
-exact pro rata amounts, to the nearest cent.
+**From the total to the bill.**
+- Demurrage is owed just when that total is over the allowance, and despatch just when it's under
+  and the contract has a despatch clause. Each is the exact pro rata amount at the contract's rate,
+  to the nearest cent.
+- A bill is only refused if the clock never starts or never stops, if definitions go too deep, or if
+  a rate is so high that 10,000 years of it would overflow.
 
-Reading the two files, working out conditions and times from them, passing the results from one
-proved part to the next, and printing the statement with its clauses are only tested. The tests
-include generated contracts and logs, whose statements are compared with a slow model's.
+**What can't happen to either side.**
+- No minute counts before a clause has started the clock, after any has stopped it, or while the
+  condition of an excuse with no `until` or `once` is met.
+- A minute on the clock that meets no excuse's condition always counts.
+- Demurrage is never for more time than the clock ran beyond the allowance.
+
+**Only tested:**
+- Reading the two files. That includes turning dates, weekdays and lengths into minutes, working out
+  an allowance from a cargo, and refusing a mistake with its line.
+- Printing. That includes naming the clauses behind each stretch, the running total, the summary,
+  the reasons in the notes, and the sentence that says what's owed.
+- The command itself, which passes the files along and sets the exit code.
+
+The tests compare every line of a statement with a slow model's, on generated contracts and logs.
+Those have every kind of condition and time, several starts and stops, despatch, and steps of a
+minute, an hour or six hours. Titles, cargo allowances, ranges of whole days and the limits on
+depth only have example tests.
