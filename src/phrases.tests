@@ -71,3 +71,18 @@ test "a phrase that could cover more or less of an 'or' needs parentheses" {
   expect condition_in(text) fails Mistake(mistake)
     and mistake.message.starts_with("use parentheses")
 }
+
+test "a phrase that could cover more or less of a 'while' needs parentheses" {
+  text = each(
+    "rain while loading or snow while loading",
+    "rain while loading or snow",
+    "rain while loading lasting at least 30 minutes",
+    "rain unless loading lasting at least 30 minutes",
+    "first 2 hours of each rain while loading",
+    "2 hours after rain while loading",
+    "not rain while loading",
+  )
+
+  expect condition_in(text) fails Mistake(mistake)
+    and mistake.message.starts_with("use parentheses")
+}
