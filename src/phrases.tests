@@ -86,3 +86,63 @@ test "a phrase that could cover more or less of a 'while' needs parentheses" {
   expect condition_in(text) fails Mistake(mistake)
     and mistake.message.starts_with("use parentheses")
 }
+
+// What someone means by a condition, before they write it.
+type Meant =
+  | rain
+  | snow
+  | loading
+  | either(Meant, Meant)
+  | both(Meant, Meant)
+  | except(Meant, Meant)
+  | prefixed(Prefix, Meant)
+  | lasting(Meant)
+
+table Prefix | text: Str {
+  negated    | "not"
+  opening    | "first 1 hour of each"
+  before     | "1 hour before"
+  after      | "1 hour after"
+}
+
+// Bare phrases have parentheses only where README.md gives the words another meaning.
+fn written(meant: Meant, is_bare: Bool) -> Text {
+  match meant {
+    :rain => "rain"
+    :snow => "snow"
+    :loading => "loading"
+    :either(a, b) => "{operand(a, is_bare)} or {operand(b, is_bare and b is not :both(_, _))}"
+    :both(a, b) => "{operand(a, is_bare)} while {operand(b, is_bare)}"
+    :except(a, b) => "{operand(a, is_bare)} unless {operand(b, is_bare)}"
+    :prefixed(prefix, a) => "{prefix.text} {operand(a, is_bare and a is not :either(_, _))}"
+    :lasting(a) => "{operand(a, is_bare)} lasting at least 1 hour"
+  }
+}
+
+fn operand(meant: Meant, is_bare: Bool) -> Text {
+  text = written(meant, is_bare)
+  if is_bare and meant is not :except(_, _) { text } else { "({text})" }
+}
+
+// Writes a condition so that it makes no difference how a run of `or`, or of `while`, is grouped.
+fn flattened(condition: Condition, within: Str = "") -> Text {
+  match condition {
+    :any_of(parts) | :all_of(parts) => {
+      word = if condition is :any_of(_) { " or " } else { " while " }
+      text = parts.map(part => flattened(part, word)).join(word)
+      if word == within { text } else { "({text})" }
+    }
+    :outside(inner) => "(not {flattened(inner)})"
+    :per_spell(part, _, inner) => "({part} {flattened(inner)})"
+    else => "{condition}"
+  }
+}
+
+test "a phrase without parentheses means what its writer meant, or is refused" (meant: Meant) {
+  in_full = condition_in(written(meant, is_bare: false))
+  var words = Words.new(written(meant, is_bare: true))
+  bare = names().condition(edit words) catch Mistake(_) { return }
+
+  // The contract's parser refuses any words that are left over.
+  if words.is_at_end() { expect flattened(bare) == flattened(in_full) }
+}
