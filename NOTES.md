@@ -11,6 +11,9 @@
   offset throughout.
 - **Is anything owed for time saved?** The spec only speaks of overruns. Nothing is, unless the
   contract has a despatch clause.
+- **Should `Sunday unless loading or holiday` need parentheses?** It's taken as `Sunday unless
+  (loading or holiday)`, as README.md says, so someone who meant to excuse holidays isn't warned.
+  To ask would also refuse `Sunday unless loading or shifting`, which reads only one way.
 
 ## Rules that must always hold
 1. Every minute of the port call is in exactly one stretch of the statement.

@@ -119,9 +119,15 @@ A contract needs an allowance, a start, a stop and a demurrage rate.
 
 A range includes its last day if that has no time, and otherwise ends as its last time begins, so
 12:00 isn't in `08:00 to 12:00`. A *spell* is an unbroken run, so rows that touch or overlap make
-one. `Sunday or holiday unless loading` means `(Sunday or holiday) unless loading`. Where a phrase
-could be read two ways, the command asks for parentheses. There's no `and`, since "Sundays and
-holidays" means `or`.
+one. There's no `and`, since "Sundays and holidays" means `or`.
+
+Three kinds of phrase have a fixed meaning. Wherever else a phrase could be read two ways, as
+`rain while loading or swell` could, the command asks for parentheses.
+- `unless` covers all that's on either side of it. `Sunday or holiday unless loading or shifting`
+  means `(Sunday or holiday) unless (loading or shifting)`.
+- `rain or swell while loading` means `(rain or swell) while loading`.
+- `7 hours before holiday or 8 hours after holiday` means `(7 hours before holiday) or (8 hours
+  after holiday)`, and likewise with `not` and `first`.
 
 | Time | Meaning |
 |-|-|

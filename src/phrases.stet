@@ -51,12 +51,16 @@ fn Names.event(self, edit words: Words, what: Str) -> Text {
   name
 }
 
-// `or` binds tightest, as in English: "rain or snow unless loading or shifting".
+// What comes just before a run of alternatives.
+type Joint = opening | after_while | after_unless
+
+// `unless` covers all that's on either side of it, as in English: "rain or snow unless loading or
+// shifting".
 pub fn Names.condition(self, edit words: Words) -> Condition {
-  var parts: List<Condition> = [@alternatives(edit words)]
-  while words.eat("while") { parts.push(@alternatives(edit words)) }
+  var parts: List<Condition> = [@alternatives(edit words, :opening)]
+  while words.eat("while") { parts.push(@alternatives(edit words, :after_while)) }
   if words.eat("unless") {
-    parts.push(:outside(@alternatives(edit words)))
+    parts.push(:outside(@alternatives(edit words, :after_unless)))
     if words.peek_word() is "while" | "unless" { fail unclear_reach(words, "unless") }
   }
 
@@ -68,9 +72,10 @@ pub fn Names.condition(self, edit words: Words) -> Condition {
   if parts.size == 1 { parts.remove(0) } else { :all_of(parts) }
 }
 
-// A reader could take "not Sunday or holiday" or "rain or snow lasting at least 1 hour" either way,
-// so both need parentheses.
-fn Names.alternatives(self, edit words: Words) -> Condition {
+// A reader could take each of these either way, so they need parentheses:
+//   not Sunday or holiday         rain or snow lasting at least 1 hour
+//   not rain while loading        rain while loading or snow
+fn Names.alternatives(self, edit words: Words, joint: Joint) -> Condition {
   var parts = List<Condition>(), follows_prefix = false
   loop {
     has_prefix = words.peek_word() is "not" | "first" or is_length_next(words)
@@ -78,13 +83,15 @@ fn Names.alternatives(self, edit words: Words) -> Condition {
     follows_prefix = has_prefix
     parts.push(@simple_condition(edit words))
     if not words.eat("or") { break }
+    if joint == :after_while { fail unclear_reach(words, "while") }
   }
 
+  if follows_prefix and words.peek_word() == "while" { fail unclear_reach(words, "while") }
   if words.peek_word() != "lasting" {
     return if parts.size == 1 { parts.remove(0) } else { :any_of(parts) }
   }
 
-  if parts.size > 1 or follows_prefix { fail unclear_reach(words, "lasting") }
+  if parts.size > 1 or follows_prefix or joint != :opening { fail unclear_reach(words, "lasting") }
   words.insist_on("lasting at least")
   length = words.length()
   if words.peek_word() == "or" { fail unclear_reach(words, "or") }
