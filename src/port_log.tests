@@ -77,6 +77,22 @@ test "a row isn't lost between two ditto marks" {
   }
 }
 
+test "a row isn't lost to a quote after a comma in quotes, before a bad time or in the header" {
+  (text, line) = each(
+    (
+      "place,event,from,to,remarks\n\"Jurong, berth 5\",notice,2027-02-04 08:00,,\"\n"
+        + ",notice,2027-02-04 09:00,,\"\n",
+      2,
+    ),
+    ("event,from,to,remarks\nnotice,2027-02-04 08:00,,\"\nnotice,2027-02-04 0900,,\"\n", 2),
+    ("event,from,to,\"remarks\nnotice,2027-02-04 09:00,,\"\n", 1),
+  )
+
+  expect read(text) fails Mistake(mistake)
+    and mistake.line == line
+    and mistake.message == "a \" here isn't closed until a later row, which would be lost"
+}
+
 test "a remark may have several lines, which count toward a later mistake's line" {
   text =
     "event,from,to,remarks\nnotice,1970-01-01 00:30,,\"by radio,\n1970-01-01 00:40, by mail\"\n"
