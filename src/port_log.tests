@@ -99,3 +99,66 @@ test "a remark may have several lines, which count toward a later mistake's line
   expect read(text).rows["notice"] == [Span { from: 30, to: 30 }]
   expect read("{text}\nnotise,1970-01-01 00:50,,\n") fails Mistake { line: 5, .. }
 }
+
+// What someone may type in a column that the program ignores.
+table Remark | text: Str {
+  empty      | ""
+  plain      | "hatches closed"
+  comma      | "\"Jurong, berth 5\""
+  lines      | "\"stopped:\nholds 1, 2, 3, 4, 5\""
+}
+
+type Slip = event | from | to
+type Gap = Int where 0 <= it <= 3
+type Column = Int where 0 <= it <= 4
+type Entries = List<Entry> where it.size <= 4
+
+data Entry { place: Remark, remark: Remark, slip: Slip? }
+
+// The two ignored columns may be anywhere among the others.
+data Sheet { place_at: Gap, remark_at: Column, entries: Entries }
+
+fn Sheet.cells(self, take needed: List<Text>, place: Str, remark: Str) -> List<Text> {
+  needed.insert(@place_at, place)
+  needed.insert(@remark_at, remark)
+  needed
+}
+
+// Returns each line's cells, as they're typed. The header is first.
+fn Sheet.lines(self) -> List<List<Text>> {
+  var lines: List<List<Text>> = [@cells(["event", "from", "to"], "place", "remarks")]
+  for entry in @entries {
+    var needed: List<Text> = ["heavy rain", "1970-01-01 01:00", "1970-01-01 02:00"]
+    if entry.slip is some(slip) { needed[Int(slip)] = "0100" }
+    lines.push(@cells(needed, entry.place.text, entry.remark.text))
+  }
+
+  lines
+}
+
+fn read_lines(lines: [List<Text>]) -> PortLog {
+  read(lines.map(cells => cells.join(",")).join("\n"))
+}
+
+test "every row is read, whatever is in the other columns, unless one has a slip" (sheet: Sheet) {
+  if sheet.entries.any(entry => entry.slip is not none) {
+    expect read_lines(sheet.lines()) fails Mistake { .. }
+  } else {
+    rows = read_lines(sheet.lines()).rows
+    expect (rows.get("heavy-rain")?.size else 0) == sheet.entries.size
+  }
+}
+
+test "a quote that runs from any row to a ditto mark in a later one is refused" (sheet: Sheet) {
+  lines = sheet.lines()
+  for opens in 0..lines.size {
+    for closes in opens + 1..lines.size {
+      for opening in ["\"", "\"hatches closed"] {
+        var typed = copy lines
+        typed[opens][sheet.remark_at] = opening
+        typed[closes][sheet.remark_at] = "\""
+        expect read_lines(typed) fails Mistake { .. }
+      }
+    }
+  }
+}
