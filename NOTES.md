@@ -43,8 +43,9 @@
 - Despatch is paid on the allowance that's left, and not on the calendar time saved.
 - An amount is rounded once, with half a cent going up, and has two decimal places in any currency.
   Half a minute of a cargo's allowance goes up too.
-- A log's remark may have several lines, but not one that reads as another row, with a time in the
-  `from` column. That's refused, since two ditto marks (`"`) would otherwise swallow a row.
+- A log's remark or heading may have several lines, unless its quotes could be strays that swallow a
+  row, as two ditto marks (`"`) do. So it's refused if another of its lines has a time in the `from`
+  column, or if its first and last lines make whole rows and either quote is alone in its cell.
 - A contract's lines may end with LF, CR LF or CR. A log's may not end with CR alone.
 - A clause's number is kept as it's written, so 6(a) and 6(A) are different clauses.
 - Commas in a number have to group thousands. A log's time may have seconds only if they're `:00`.

@@ -20,6 +20,7 @@ pub fn parse(text: Str, events: Map<Text, EventKind>) -> PortLog {
 
 fn read_rows(text: Str, events: Map<Text, EventKind>) -> PortLog {
   var reader = csv.named_reader(text, ',')
+  header = copy reader.names
   reader.rename_columns(name => name_key(name))
   columns = Columns {
     event: column(reader.names, "event"),
@@ -27,11 +28,14 @@ fn read_rows(text: Str, events: Map<Text, EventKind>) -> PortLog {
     to: column(reader.names, "to"),
   }
 
+  refuse_swallowed_rows(header, columns, 1)
+
   var rows = Map<Text, List<Span>>()
   while reader.next() {
     // A spreadsheet saves an empty row as its commas.
     if reader.row.all(cell => cell.is_blank()) { continue }
 
+    refuse_swallowed_rows(reader.row, columns, reader.line)
     (name, span) = read_row(reader.row, columns, events) catch mistake {
       fail Mistake { line: reader.line, message: mistake.message }
     }
@@ -50,10 +54,6 @@ fn column(names: [Text], name: Str) -> Size {
 }
 
 fn read_row(row: [Text], columns: Columns, events: Map<Text, EventKind>) -> (Text, Span) {
-  if has_swallowed_a_row(row, columns) {
-    fail Mistake { message: "a \" here isn't closed until a later row, which would be lost" }
-  }
-
   name = name_key(row[columns.event])
   if name.is_empty() { fail Mistake { message: "this row names no event" } }
 
@@ -82,11 +82,33 @@ fn read_row(row: [Text], columns: Columns, events: Map<Text, EventKind>) -> (Tex
 
 // A remark may have several lines. But to CSV, a ditto mark in each of two rows is also one cell in
 // quotes, which holds all that's between them.
-fn has_swallowed_a_row(row: [Text], columns: Columns) -> Bool {
-  row.any(cell => cell.has('\n'))
-    and row.join(",").lines().count(line => {
-      line.split(',').get(columns.from) is some(cell) and calendar.parse(cell.trim()) is not none
-    }) > 1
+fn refuse_swallowed_rows(row: [Text], columns: Columns, line: Int) {
+  for at, cell in row {
+    if cell.has('\n') and holds_other_rows(row, at, columns) {
+      fail Mistake {
+        line,
+        message: "a \" here isn't closed until a later row, which would be lost",
+      }
+    }
+  }
+}
+
+// Looks at the rows that a cell of several lines would make if its quotes were plain text.
+fn holds_other_rows(row: [Text], at: Size, columns: Columns) -> Bool {
+  var lines = row[at].split('\n').map(line => line.split(',').map(cell => "{cell}"))
+  last = lines.size - 1
+  lines[0] = row[..at] + copy lines[0]
+  lines[last].extend(row[at + 1..])
+
+  // This goes by the shape alone, since the lost row's times may be mistyped.
+  ends = [lines[0], lines[last]]
+  has_ditto = ends.all(cells => cells.size == row.size) and ends.any(cells => cells[at].is_blank())
+  own_times = if has_time(row, columns) { 1 } else { 0 }
+  has_ditto or lines.count(cells => has_time(cells, columns)) > own_times
+}
+
+fn has_time(row: [Text], columns: Columns) -> Bool {
+  row.get(columns.from) is some(cell) and calendar.parse(cell.trim()) is not none
 }
 
 fn read_time(cell: Str, column_name: Str) -> Minute {
