@@ -36,6 +36,9 @@ test "a comment doesn't hide the clauses after it, however its line ends" {
     == [Heading { label: "5", title: none, line: 8 }]
 }
 
+// A word processor writes this for Shift-Enter.
+expect parse("{basic}\n# Weather\u{b}clause 5: excuse rain").excuses.size == 1
+
 // Returns the complaint about a seventh line.
 pub fn complaint_about(line: Str) -> Text {
   _ = parse("{basic}\n{line}") catch mistake {
