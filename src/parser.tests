@@ -39,6 +39,30 @@ test "a comment doesn't hide the clauses after it, however its line ends" {
 // A word processor writes this for Shift-Enter.
 expect parse("{basic}\n# Weather\u{b}clause 5: excuse rain").excuses.size == 1
 
+// These are all that Unicode says must break a line.
+const line_ends: List<Text> = [
+  "\n",
+  "\r\n",
+  "\r",
+  "\u{b}",
+  "\u{c}",
+  "\u{85}",
+  "\u{2028}",
+  "\u{2029}",
+]
+
+test "comments and line ends, in any mixture, change neither the clauses nor their lines" {
+  (usual, odd) = (each(line_ends), each(line_ends))
+  lines = "{basic}\nclause 5: excuse rain\nclause 6: despatch USD 1 per day".lines()
+  at = each(0..lines.size)
+  var text = ""
+  for index, line in lines {
+    text.add(if index == at { "{line} # sic{odd}" } else { line + usual })
+  }
+
+  expect parse(text) == parse(lines.join("\n"))
+}
+
 // Returns the complaint about a seventh line.
 pub fn complaint_about(line: Str) -> Text {
   _ = parse("{basic}\n{line}") catch mistake {
