@@ -46,7 +46,8 @@
 - A log's remark or heading may have several lines, unless its quotes could be strays that swallow a
   row, as two ditto marks (`"`) do. So it's refused if another of its lines has a time in the `from`
   column, or if its first and last lines make whole rows and either quote is alone in its cell.
-- A contract's lines may end with LF, CR LF or CR. A log's may not end with CR alone.
+- A contract's lines may end with any of Unicode's line breaks, such as a word processor's. A log's
+  end with LF or CR LF.
 - A clause's number is kept as it's written, so 6(a) and 6(A) are different clauses.
 - Commas in a number have to group thousands. A log's time may have seconds only if they're `:00`.
 - A phrase can be nested 200 deep, and a chain of definitions 1,000. The phrases between one

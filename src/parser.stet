@@ -20,9 +20,13 @@ type Draft {
   excuses: List<Clause<Exception>> = [],
 }
 
+// Each of these looks like a line break in some editor, so it has to end a comment too.
+const line_breaks: [Str; 7] = ["\r\n", "\r", "\u{b}", "\u{c}", "\u{85}", "\u{2028}", "\u{2029}"]
+
 pub fn parse(text: Str) -> Contract {
-  // A CR by itself looks like a line break in an editor, so it has to end a comment too.
-  lines = text.replace("\r\n", "\n").replace("\r", "\n")
+  var lines = copy text
+  for line_break in line_breaks { lines = lines.replace(line_break, "\n") }
+
   var words = Words.new(lines), draft = Draft {}
   while not words.is_at_end() {
     draft.read_entry(edit words) catch TooDeep(_) {
