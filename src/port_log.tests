@@ -162,3 +162,10 @@ test "a quote that runs from any row to a ditto mark in a later one is refused" 
     }
   }
 }
+
+test "two columns that are ignored may have the same heading" {
+  log = read("event,from,Remarks,to,Remarks\nnotice,1970-01-01 00:30,by radio,,by mail\n")
+  expect log.rows["notice"] == [Span { from: 30, to: 30 }]
+}
+
+expect read("\n\nevent,start,end\n") fails Mistake { line: 3, .. }
