@@ -169,3 +169,19 @@ test "two columns that are ignored may have the same heading" {
 }
 
 expect read("\n\nevent,start,end\n") fails Mistake { line: 3, .. }
+
+test "only a heading that's needed has to be unique, wherever the header is" {
+  headings = ["", " ", "Remarks", "remarks", "Event", "from", " TO "]
+  (first, second, blank_lines) = (each(headings), each(headings), each(0..3))
+  text = "\n".repeat(blank_lines) + "{first},event,from,to,{second}\n,notice,1970-01-01 00:30,,\n"
+  if [first, second].any(heading => heading is "Event" | "from" | " TO ") {
+    expect read(text) fails Mistake(mistake) and mistake.line == blank_lines + 1
+  } else {
+    expect read(text).rows["notice"] == [Span { from: 30, to: 30 }]
+  }
+}
+
+test "a row with more or fewer cells than the header is refused" {
+  row = each("notice,1970-01-01 00:30", "notice,1970-01-01 00:30,", "notice,1970-01-01 00:30,,,")
+  expect read("event,from,to,remarks\n{row}\n") fails Mistake { line: 2, .. }
+}
