@@ -10,7 +10,7 @@ import ./words { name_key }
 // The rows of each event that was logged. A moment's span is empty.
 pub data PortLog { rows: Map<Text, List<Span>> }
 
-type Columns { event: Size, from: Size, to: Size }
+type Columns { event: Size, from: Size, to: Size, count: Size }
 
 pub fn parse(text: Str, events: Map<Text, EventKind>) -> PortLog {
   read_rows(text, events) catch csv.ParseError(e) {
@@ -19,25 +19,18 @@ pub fn parse(text: Str, events: Map<Text, EventKind>) -> PortLog {
 }
 
 fn read_rows(text: Str, events: Map<Text, EventKind>) -> PortLog {
-  var reader = csv.named_reader(text, ',')
-  header = copy reader.names
-  reader.rename_columns(name => name_key(name))
-  columns = Columns {
-    event: column(reader.names, "event"),
-    from: column(reader.names, "from"),
-    to: column(reader.names, "to"),
-  }
-
-  refuse_swallowed_rows(header, columns, 1)
+  // A reader that knows the headings would refuse two of the same, even among those we ignore.
+  var reader = csv.reader(text, ',')
+  _ = reader.next()
+  columns = read_header(reader.row) catch mistake { fail Mistake { ..mistake, line: reader.line } }
 
   var rows = Map<Text, List<Span>>()
   while reader.next() {
     // A spreadsheet saves an empty row as its commas.
     if reader.row.all(cell => cell.is_blank()) { continue }
 
-    refuse_swallowed_rows(reader.row, columns, reader.line)
     (name, span) = read_row(reader.row, columns, events) catch mistake {
-      fail Mistake { line: reader.line, message: mistake.message }
+      fail Mistake { ..mistake, line: reader.line }
     }
 
     rows.get_or_insert(name, []).push(span)
@@ -46,14 +39,35 @@ fn read_rows(text: Str, events: Map<Text, EventKind>) -> PortLog {
   PortLog { rows }
 }
 
+fn read_header(row: [Text]) -> Columns {
+  names = row.map(cell => name_key(cell))
+  columns = Columns {
+    event: column(names, "event"),
+    from: column(names, "from"),
+    to: column(names, "to"),
+    count: row.size,
+  }
+
+  refuse_swallowed_rows(row, columns)
+  columns
+}
+
 fn column(names: [Text], name: Str) -> Size {
+  if names.count(other => other == name) > 1 {
+    fail Mistake { message: "two columns are named '{name}'" }
+  }
+
   names.find(name) else fail Mistake {
-    line: 1,
     message: "the first row has to name the columns event, from and to, and '{name}' is missing",
   }
 }
 
 fn read_row(row: [Text], columns: Columns, events: Map<Text, EventKind>) -> (Text, Span) {
+  if row.size != columns.count {
+    fail Mistake { message: "a row has a different number of cells than the header" }
+  }
+
+  refuse_swallowed_rows(row, columns)
   name = name_key(row[columns.event])
   if name.is_empty() { fail Mistake { message: "this row names no event" } }
 
@@ -82,13 +96,10 @@ fn read_row(row: [Text], columns: Columns, events: Map<Text, EventKind>) -> (Tex
 
 // A remark may have several lines. But to CSV, a ditto mark in each of two rows is also one cell in
 // quotes, which holds all that's between them.
-fn refuse_swallowed_rows(row: [Text], columns: Columns, line: Int) {
+fn refuse_swallowed_rows(row: [Text], columns: Columns) {
   for at, cell in row {
     if cell.has('\n') and holds_other_rows(row, at, columns) {
-      fail Mistake {
-        line,
-        message: "a \" here isn't closed until a later row, which would be lost",
-      }
+      fail Mistake { message: "a \" here isn't closed until a later row, which would be lost" }
     }
   }
 }
