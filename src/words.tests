@@ -24,6 +24,7 @@ test "a number that could be misread is refused" {
 expect length_in("6 hours") == 360
 expect length_in("1.5 Days") == 2160
 expect length_in("1 day 2 hours 1 minute") == 1561
+expect length_in("0,750 days") fails Mistake { .. }
 expect length_in("0.01 hours") fails Mistake { .. }
 expect length_in("9,000,000,000,000 days") fails Mistake { .. }
 
