@@ -21,6 +21,17 @@ test "a number that could be misread is refused" {
   expect number_in(text) fails Mistake { line: 1, .. }
 }
 
+test "a number with a comma is read just when that's how it's written in thousands" {
+  groups = ["0", "00", "000", "5", "05", "50", "005", "500", "0500", "5000", "5,000"]
+  text = "{each(groups)},{each(groups)}"
+  value = text.replace(",", "").to_int() else panic("those are digits")
+  if text == value.with_commas() {
+    expect number_in(text).units == value * 1000
+  } else {
+    expect number_in(text) fails Mistake { .. }
+  }
+}
+
 expect length_in("6 hours") == 360
 expect length_in("1.5 Days") == 2160
 expect length_in("1 day 2 hours 1 minute") == 1561
