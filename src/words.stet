@@ -99,11 +99,14 @@ pub fn Words.quoted(edit self) -> Text? {
   text
 }
 
-// Commas have to group thousands, so that 12,50 isn't taken for 1250.
+// Commas have to group thousands, so that 12,50 isn't taken for 1250, or 0,750 for 750.
 fn is_whole_number(text: Str) -> Bool {
   groups = text.split(',').list()
   groups.all(group => not group.is_empty() and group.bytes.all(byte => byte.is_digit()))
-    and (groups.size == 1 or (groups[0].size <= 3 and groups[1..].all(group => group.size == 3)))
+    and (groups.size == 1
+      or (groups[0].size <= 3
+        and not text.starts_with("0")
+        and groups[1..].all(group => group.size == 3)))
 }
 
 // Reads a number such as 18,000 or 2.5, with at most this many decimal places.
