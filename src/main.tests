@@ -69,7 +69,7 @@ test "the summary gives the time over or saved, at the contract's own rate" with
     (
       "15:53",
       "Time saved    2:07 (0d 02h 07m)",
-      "The owner owes EUR 381.00 in despatch, for 2:07 at EUR 3.00 per 1 minute (clause 5).",
+      "The owner owes EUR 381.00 in despatch, for 2:07 at EUR 3.00 per minute (clause 5).",
     ),
   )
 

@@ -84,10 +84,10 @@ table Suffix  | text: Str {
   once_spent  | "once the allowance is spent"
 }
 
-table Unit | minutes: Int | text: Str {
-  day      | day          | "day"
-  hour     | hour         | "hour"
-  minute   | 1            | "1 minute"
+table Unit | minutes: Int {
+  day      | day
+  hour     | hour
+  minute   | 1
 }
 
 type Currency = usd | sgd | eur
@@ -420,7 +420,7 @@ fn Grid.row(self, line: Line) -> Text {
 fn Grid.charge(self, slots: Int, price: Price, kind: Str) -> Text {
   half_cents = 2 * slots * @step * Int(price.cents) / price.unit.minutes
   "{price.money((half_cents + 1) / 2)} in {kind}, for {@in_hours(slots)} at "
-    + "{price.money(price.cents)} per {price.unit.text}"
+    + "{price.money(price.cents)} per {price.unit.name}"
 }
 
 fn Voyage.owed(self, used: Int) -> Text {
