@@ -98,7 +98,7 @@ it.
 | `excuse CONDITION` | These minutes don't count, even on demurrage. |
 | `excuse CONDITION until the allowance is spent` | The excuse lapses when the allowance runs out. |
 | `excuse CONDITION once the allowance is spent` | The excuse only applies from then on. |
-| `demurrage USD 18,000 per day` | What the charterer pays for an overrun, pro rata. It may be `per hour`. |
+| `demurrage USD 18,000 per day` | What the charterer pays for an overrun, pro rata. It may be `per hour` or `per minute`. |
 | `despatch USD 9,000 per day` | What the owner pays for the allowance that's left. |
 
 A contract needs an allowance, a start, a stop and a demurrage rate.

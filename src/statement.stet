@@ -100,7 +100,8 @@ fn describe(charge: Charge, kind: Str, clause: Heading) -> Text {
   unit = match rate.per {
     calendar.day => "day"
     calendar.hour => "hour"
-    else => rate.per.with_noun("minute", "minutes")
+    1 => "minute"
+    else => panic("a rate is per day, hour or minute")
   }
 
   "{format_money(charge.amount, rate)} in {kind}, for {format_hours(charge.minutes)} at "
