@@ -100,6 +100,19 @@ expect time_of("next rain from notice", friday_notice) fails NeverCame {
   reason: "what it waits for doesn't come after 2027-02-05 13:00",
 }
 
+// Every night is that long, and every Friday evening is before a Saturday, even the calendar's
+// last.
+test "what never comes isn't found where the calendar ends" {
+  awaited = each(
+    "18:00 to 06:00 unless (18:00 to 06:00 lasting at least 8 hours)",
+    "Friday 18:00 unless 7 hours before Saturday",
+  )
+
+  expect time_of("next {awaited} from notice", friday_notice) fails NeverCame { .. }
+}
+
+expect time_of("next 23:59 from 9999-12-31 12:00") == "9999-12-31 23:59"
+
 expect time_of("later of 1 hour after notice, start of loading", friday_notice) == "05 15:00"
 expect time_of("later of 2027-02-05 14:00, notice", friday_notice) == "05 14:00"
 expect time_of("later of 3 hours after notice, start of loading", friday_notice) == "05 16:00"
