@@ -10,11 +10,13 @@ pub spec fn is_shallow(facts: Facts, condition: Condition) -> Bool {
   fits_within(facts, condition, max_levels)
 }
 
+// Days and weeks go on past both ends of the calendar, so no spell is cut short there.
+//
 // `levels` makes this well defined even if a definition refers to itself, which the parser refuses.
 pub spec fn holds_within(facts: Facts, condition: Condition, minute: Int, levels: Int) -> Bool {
   decreases levels
 
-  if levels <= 0 or not (calendar.first_minute <= minute < calendar.last_minute) { return false }
+  if levels <= 0 { return false }
   below = levels - 1
   match condition {
     :logged(event) => facts.log.rows.get(event) is some(rows) and covers(rows, minute)
@@ -78,13 +80,13 @@ pub spec fn time_meant(facts: Facts, time: Time) -> Int? {
 
 pub spec fn first_from(facts: Facts, condition: Condition, from: Int) -> Int? {
   claim if result is some(at) { from <= at and holds(facts, condition, at) }
-  claim every minute in from..(result else calendar.last_minute) {
+  claim every minute in from..(result else calendar.last_minute + 1) {
     not holds(facts, condition, minute)
   }
 
-  decreases calendar.last_minute - from
+  decreases calendar.last_minute + 1 - from
 
-  if from >= calendar.last_minute { return none }
+  if from > calendar.last_minute { return none }
   if holds(facts, condition, from) { from } else { first_from(facts, condition, from + 1) }
 }
 
