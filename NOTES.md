@@ -38,8 +38,8 @@
   cites the excuses that would apply but have lapsed.
 - A spell is measured whole, including any part before the clock starts or after it stops.
 - A daily or weekly range that ends where it begins, such as `08:00 to 08:00`, is the whole cycle.
-- The calendar runs from 0000-01-01 00:00 up to 9999-12-31 23:59. No condition holds outside it, or
-  in that last minute, so a spell is cut off at either end.
+- The calendar runs from 0000-01-01 00:00 up to 9999-12-31 23:59, and a time that would be later
+  never comes. Days and weeks go on past both ends, so no spell is cut short there.
 - Despatch is paid on the allowance that's left, and not on the calendar time saved.
 - An amount is rounded once, with half a cent going up, and has two decimal places in any currency.
   Half a minute of a cargo's allowance goes up too.

@@ -6,7 +6,7 @@ import ./calendar { Minute }
 import ./contract { Clause, Contract, Exception, Heading, Time }
 import ./facts { Facts, NeverCame, holds, is_shallow, is_shallow_time, time_meant }
 import ./mistake { Mistake }
-import ./periods { Span, covers }
+import ./periods { DatedSpan, Span, covers }
 import ./port_log { PortLog }
 import ./timesheet { Excuse, Terms, Timesheet }
 
@@ -136,7 +136,7 @@ pub fn explain(unused: Unused) -> Text {
 }
 
 // The statement covers all that was logged, and all the time that the clock ran.
-fn whole_call(log: PortLog, start: Minute, stop: Minute) -> Span {
+fn whole_call(log: PortLog, start: Minute, stop: Minute) -> DatedSpan {
   claim is_whole_call(log, start, stop, result)
 
   var from = min(start, stop), to = stop

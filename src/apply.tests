@@ -86,3 +86,13 @@ test "a chain of 1,000 definitions is followed, and a longer one is refused with
     message: "the definitions are nested too deeply",
   }
 }
+
+test "the deepest definitions can each look the calendar's whole length away" {
+  var chain = "define d1 = rain"
+  for level in 1..500 {
+    chain.add(" define d{level + 1} = first 3,652,424 days of each d{level}")
+  }
+
+  rain = "rain,2027-02-04 10:00,2027-02-04 11:00"
+  expect hours_counted("{chain} clause 5: excuse d500", rain) == "11:00"
+}

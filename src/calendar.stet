@@ -12,6 +12,10 @@ pub const last_minute = 2_932_897 * day - 1
 // A time, in minutes since 1970-01-01 00:00. It also names the minute that begins at that time.
 pub type Minute = Int where first_minute <= it <= last_minute
 
+// A minute that may be off the calendar. Each level of a condition may look a calendar's length
+// further each way, and there's room here for 3,000 levels.
+pub type FarMinute = Int where -16_000_000_000_000 <= it <= 16_000_000_000_000
+
 // A length of time, in minutes.
 pub type Length = Int where 0 <= it <= last_minute - first_minute
 

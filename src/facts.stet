@@ -6,10 +6,10 @@ part meaning, facts_lemmas
 
 import ./calendar { Length, Minute }
 import ./contract { Condition, Cycle, SpellPart, Time }
-import ./periods { Periods, Span, covers }
+import ./periods { DatedSpan, Periods, Span, covers }
 import ./port_log { PortLog }
 
-const all_time = Span { from: calendar.first_minute, to: calendar.last_minute }
+const whole_calendar = Span { from: calendar.first_minute, to: calendar.last_minute + 1 }
 
 // The parser limits one phrase, but definitions can be chained. This allows 1,000 of them.
 const max_levels = 1001
@@ -86,7 +86,7 @@ fn Facts.periods_within(self, condition: Condition, window: Span, levels: Int) -
     :per_spell(part, length, inner) => {
       // Spells outside the window can reach into it. Those that are cut off this far away either
       // can't, or are known to be long enough.
-      wider = all_time.clip(window.from - length, window.to + length)
+      wider = Span { from: window.from - length, to: window.to + length }
       parts_of(@periods_within(inner, wider, below), part, length, window)
     }
   }
@@ -161,7 +161,7 @@ pub fn Facts.minute(self, time: Time) -> Minute {
     :later(first, second) => max(@minute(first), @minute(second))
     :only_if(inner, tested, during) => {
       at = @minute(tested)
-      if not @periods(during, all_time.clip(at, at + 1)).has(at) {
+      if not @periods(during, Span { from: at, to: at + 1 }).has(at) {
         fail NeverCame { reason: "its 'if' isn't met at {calendar.format(at)}" }
       }
 
@@ -177,9 +177,9 @@ fn Facts.next_minute(self, condition: Condition, from: Minute) -> Minute {
   claim if fails TooDeep(_) { not is_shallow(self, condition) }
 
   // It's nearly always within days, but may be after the log ends, or never.
-  var window = all_time.clip(from, from + calendar.week)
+  var window = whole_calendar.clip(from, from + calendar.week)
   while window.length() > 0 {
-    invariant from <= window.from and (window.from < window.to or window.to == calendar.last_minute)
+    invariant from <= window.from and (window.from < window.to or window.to == whole_calendar.to)
     invariant every minute in from..window.from { not holds(self, condition, minute) }
 
     found = @periods(condition, window)
@@ -188,12 +188,12 @@ fn Facts.next_minute(self, condition: Condition, from: Minute) -> Minute {
       return spell.from
     }
 
-    window = all_time.clip(window.to, window.to + 2 * window.length())
+    window = whole_calendar.clip(window.to, window.to + 2 * window.length())
   }
 
   fail NeverCame { reason: "what it waits for doesn't come after {calendar.format(from)}" }
 }
 
-fn Facts.extent(self, event: Str) -> Span {
+fn Facts.extent(self, event: Str) -> DatedSpan {
   @log.extent(event) else fail NeverCame { reason: "the log has no '{event}'" }
 }

@@ -1,12 +1,15 @@
 // Sets of minutes. However the spans that make a set overlap, a minute is in it once or not at all.
-import ./calendar { Length, Minute }
+import ./calendar { FarMinute }
 
 // The minutes from `from` up to, but not including, `to`.
-pub data Span { from: Minute, to: Minute } where from <= to
+pub data Span { from: FarMinute, to: FarMinute } where from <= to
+
+// A span whose ends are on the calendar, and so can be printed.
+pub type DatedSpan = Span where calendar.first_minute <= it.from and it.to <= calendar.last_minute
 
 pub fn Span.has(self, minute: Int) -> Bool { @from <= minute < @to }
 
-pub fn Span.length(self) -> Length { @to - @from }
+pub fn Span.length(self) -> Int { @to - @from }
 
 // The spans are in order, none is empty, and there's a gap between each and the next.
 pub type Periods { pub readonly spans: List<Span> }
@@ -54,7 +57,7 @@ fn add_span(edit spans: List<Span>, span: Span) {
 }
 
 // Returns the first span that ends after the minute, which may be the one that holds it.
-fn Periods.first_ending_after(self, minute: Minute) -> Span? {
+fn Periods.first_ending_after(self, minute: FarMinute) -> Span? {
   claim match result {
     some(span) => minute < span.to
       and every later in minute..span.to { covers(@spans, later) == (span.from <= later) }
@@ -66,14 +69,14 @@ fn Periods.first_ending_after(self, minute: Minute) -> Span? {
   @spans.get(@spans.partition_point(span => span.to <= minute))
 }
 
-pub fn Periods.has(self, minute: Minute) -> Bool {
+pub fn Periods.has(self, minute: FarMinute) -> Bool {
   claim result == covers(@spans, minute)
 
   @first_ending_after(minute) is some(span) and span.from <= minute
 }
 
 // Returns the first minute after this one at which `has` changes, or `limit` if that's sooner.
-pub fn Periods.next_change(self, minute: Minute, limit: Minute) -> Minute {
+pub fn Periods.next_change(self, minute: FarMinute, limit: FarMinute) -> FarMinute {
   require minute < limit
   claim minute < result <= limit
   claim every later in minute..result { covers(@spans, later) == covers(@spans, minute) }

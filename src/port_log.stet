@@ -4,11 +4,11 @@ import csv
 import ./calendar { Minute }
 import ./contract { EventKind }
 import ./mistake { Mistake }
-import ./periods { Span }
+import ./periods { DatedSpan, Span }
 import ./words { name_key }
 
 // The rows of each event that was logged. A moment's span is empty.
-pub data PortLog { rows: Map<Text, List<Span>> }
+pub data PortLog { rows: Map<Text, List<DatedSpan>> }
 
 type Columns { event: Size, from: Size, to: Size, count: Size }
 
@@ -24,7 +24,7 @@ fn read_rows(text: Str, events: Map<Text, EventKind>) -> PortLog {
   _ = reader.next()
   columns = read_header(reader.row) catch mistake { fail Mistake { ..mistake, line: reader.line } }
 
-  var rows = Map<Text, List<Span>>()
+  var rows = Map<Text, List<DatedSpan>>()
   while reader.next() {
     // A spreadsheet saves an empty row as its commas.
     if reader.row.all(cell => cell.is_blank()) { continue }
@@ -62,7 +62,7 @@ fn column(names: [Text], name: Str) -> Size {
   }
 }
 
-fn read_row(row: [Text], columns: Columns, events: Map<Text, EventKind>) -> (Text, Span) {
+fn read_row(row: [Text], columns: Columns, events: Map<Text, EventKind>) -> (Text, DatedSpan) {
   if row.size != columns.count {
     fail Mistake { message: "a row has a different number of cells than the header" }
   }
@@ -129,9 +129,9 @@ fn read_time(cell: Str, column_name: Str) -> Minute {
 }
 
 // Returns the span from an event's earliest start to its latest end, or none if it wasn't logged.
-pub fn PortLog.extent(self, event: Str) -> Span? { extent_of(try @rows.get(event)) }
+pub fn PortLog.extent(self, event: Str) -> DatedSpan? { extent_of(try @rows.get(event)) }
 
-pub fn extent_of(spans: [Span]) -> Span? {
+pub fn extent_of(spans: [DatedSpan]) -> DatedSpan? {
   from = try spans.map(span => span.from).min()
   to = try spans.map(span => span.to).max()
   Span { from, to }

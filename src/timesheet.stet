@@ -5,7 +5,7 @@
 part timesheet_harms
 
 import ./calendar { Length, Minute }
-import ./periods { Periods, Span, covers }
+import ./periods { DatedSpan, Periods, Span, covers }
 
 // When an excuse is in force, relative to the moment that the allowance runs out.
 pub type Phase = always | until_spent | once_spent
@@ -14,7 +14,13 @@ pub data Excuse { periods: Periods, phase: Phase }
 
 // A contract's clauses, once they've been given the times in a log. The clock runs from `start` up
 // to `stop`, and so never if the work was over before it was due to start.
-pub data Terms { call: Span, start: Minute, stop: Minute, allowance: Length, excuses: List<Excuse> }
+pub data Terms {
+  call: DatedSpan,
+  start: Minute,
+  stop: Minute,
+  allowance: Length,
+  excuses: List<Excuse>,
+}
 
 // What one excuse says of a minute. It has `lapsed` if only the spent allowance stops it applying.
 pub type Answer = silent | applies | lapsed
@@ -24,7 +30,7 @@ pub type Verdict = not_started | laytime | demurrage | excused | stopped
 // There's an answer for each of the excuses, in their order.
 pub data Ruling { verdict: Verdict, answers: List<Answer> }
 
-pub data Stretch { span: Span, ruling: Ruling }
+pub data Stretch { span: DatedSpan, ruling: Ruling }
 
 pub data Timesheet { stretches: List<Stretch>, counted: Length }
 
