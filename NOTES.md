@@ -11,6 +11,9 @@
   offset throughout.
 - **Is anything owed for time saved?** The spec only speaks of overruns. Nothing is, unless the
   contract has a despatch clause.
+- **Is despatch for the allowance that's left, or for all the time saved?** For the allowance that's
+  left. A contract that pays for "all time saved" would also pay for a weekend that the ship didn't
+  have to wait through, and can't be written yet.
 - **Should `Sunday unless loading or holiday` need parentheses?** It's taken as `Sunday unless
   (loading or holiday)`, as README.md says, so someone who meant to excuse holidays isn't warned.
   To ask would also refuse `Sunday unless loading or shifting`, which reads only one way.
@@ -38,9 +41,9 @@
   cites the excuses that would apply but have lapsed.
 - A spell is measured whole, including any part before the clock starts or after it stops.
 - A daily or weekly range that ends where it begins, such as `08:00 to 08:00`, is the whole cycle.
+  `Monday to Monday` includes its last day, and so is just Monday.
 - The calendar runs from 0000-01-01 00:00 up to 9999-12-31 23:59, and a time that would be later
   never comes. Days and weeks go on past both ends, so no spell is cut short there.
-- Despatch is paid on the allowance that's left, and not on the calendar time saved.
 - An amount is rounded once, with half a cent going up, and has two decimal places in any currency.
   Half a minute of a cargo's allowance goes up too.
 - A log's remark or heading may have several lines, unless its quotes could be strays that swallow a
@@ -50,5 +53,6 @@
   end with LF or CR LF.
 - A clause's number is kept as it's written, so 6(a) and 6(A) are different clauses.
 - Commas in a number have to group thousands. A log's time may have seconds only if they're `:00`.
+- A log's header names `event`, `from` and `to` once each. Other headings may repeat.
 - A phrase can be nested 200 deep, and a chain of definitions 1,000. The phrases between one
   definition and the next count toward the 1,000.

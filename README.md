@@ -176,7 +176,7 @@ kind of condition and time means. It's proved that:
 
 **Only tested:**
 - Reading the two files. That includes turning dates, weekdays and lengths into minutes, working out
-  an allowance from a cargo, and refusing a mistake with its line.
+  an allowance from a cargo, grouping a phrase's words, and refusing a mistake with its line.
 - Printing. That includes naming the clauses behind each stretch, the running total, the summary,
   the reasons in the notes, and the sentence that says what's owed.
 - The command itself, which passes the files along and sets the exit code.
