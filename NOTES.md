@@ -1,44 +1,45 @@
 # Notes
 
 ## Open questions about the spec
-- **Can a minute count in part?** Some contracts count time at half rate. The spec has each minute
-  in one stretch, and a half-rate minute could straddle the end of the allowance. So a minute counts
-  whole or not at all.
-- **Is the allowance spent when it's met, or when it's passed?** When it's met. Rain that begins
-  just as the last allowed minute ends isn't excused by a clause that lapses.
-- **Do the port's clocks ever change?** Singapore's don't. All times are the port's local time, and
-  every day has 24 hours. For a port that changes its clocks during a call, write the log in one
-  offset throughout.
-- **Is anything owed for time saved?** The spec only speaks of overruns. Nothing is, unless the
-  contract has a despatch clause.
-- **Is despatch for the allowance that's left, or for all the time saved?** For the allowance that's
-  left. A contract that pays for "all time saved" would also pay for a weekend that the ship didn't
-  have to wait through, and can't be written yet.
-- **Should `Sunday unless loading or holiday` need parentheses?** It's taken as `Sunday unless
-  (loading or holiday)`, as README.md says, so someone who meant to excuse holidays isn't warned.
-  To ask would also refuse `Sunday unless loading or shifting`, which reads only one way.
+None.
 
 ## Rules that must always hold
 1. Every minute of the port call is in exactly one stretch of the statement.
-2. A minute is deducted once, however many excuses or logged events cover it.
-3. A clause that depends on the allowance switches at the very minute that the allowance runs out,
-   even in the middle of a logged event.
-4. The counted stretches add up exactly to the total.
+2. A minute counts once, at the lowest share that applies, and not at all if it's excused, however
+   many clauses or logged events cover it. Another `count` clause or excuse, or a lower share, never
+   raises the total.
+3. A clause that depends on the allowance switches at the end of the very minute in which the
+   allowance runs out, even in the middle of a logged event. That minute counts only what was left.
+4. The counted stretches, as printed, add up to the total to the second, and the laytime ones to the
+   allowance, or to the total if that's less. No counted time is rounded.
 5. Each stretch names the clauses that decided it, and ends just where one changes its answer.
-6. Nobody pays for a ship that kept within its allowance, and an overrun is charged pro rata, to
-   the nearest cent.
+6. Nobody pays for a ship that kept within its allowance, and an overrun is charged pro rata to the
+   second, to the nearest cent.
 7. A misspelled event, a malformed time or a clause that can't be read is refused with its line,
    and never skipped on the way to a bill.
+8. A contract with no `count` clause gets a statement with no shares and no seconds, and may use
+   `count` as a name, as any contract may.
 
 ## Other rules
+- The allowance is spent when it's met. Rain that begins just as the last allowed minute ends isn't
+  excused by a clause that lapses.
+- Every day has 24 hours. For a port that changes its clocks during a call, write the log in one
+  offset throughout.
+- Nothing is owed for time saved unless the contract has a despatch clause.
 - The statement runs from the first logged time to the last, and further if the clock starts earlier
   or stops later. If the clock stops before all of those, the statement begins at the stop.
 - A start or stop clause doesn't apply if its event wasn't logged, its `if` isn't met, or what it
   waits for never comes. The statement notes each one. If none applies, there's no statement.
 - Of start or stop clauses that tie, the one that's written first is cited.
 - If the clock stops before it's due to start, nothing counts, and the statement notes that.
-- An excused stretch cites every excuse that applies, in the contract's order. Any stretch also
-  cites the excuses that would apply but have lapsed.
+- A counted or excused stretch cites every excuse and `count` clause that applies, together in the
+  contract's order, and then those that would apply but have lapsed. Counted time cites the
+  allowance or the demurrage clause first.
+- Of equal lowest shares, the `Share` column has the first written. A share is printed as it's
+  written, but without any space around its `/` or before its `%`.
+- A share's numbers have no decimal point, so `50.0%` is refused.
+- A minute that the allowance cuts short stays in its stretch, under that stretch's share. Its note
+  follows any others.
 - A spell is measured whole, including any part before the clock starts or after it stops.
 - A daily or weekly range that ends where it begins, such as `08:00 to 08:00`, is the whole cycle.
   `Monday to Monday` includes its last day, and so is just Monday.
