@@ -2,7 +2,7 @@
 part apply_rules, apply_harms
 
 import ./bill { Bill }
-import ./calendar { Minute }
+import ./calendar { Minute, in_seconds }
 import ./contract { Clause, Contract, Exception, Heading, Time }
 import ./facts { Facts, NeverCame, holds, is_shallow, is_shallow_time, time_meant }
 import ./mistake { Mistake }
@@ -49,7 +49,7 @@ pub fn apply(contract: Contract, log: PortLog) -> Outcome {
   claim if succeeds {
     result.bill == bill.settle(
       result.sheet.counted,
-      contract.allowance.rule,
+      60 * contract.allowance.rule,
       contract.demurrage.rule,
       contract.despatch?.rule,
     )
@@ -73,7 +73,7 @@ fn outcome_of(contract: Contract, log: PortLog) -> Outcome {
   call = whole_call(log, start.at, stop.at)
   excuses = contract.excuses.map(clause => excuse_in(facts, clause, call))
 
-  allowance = contract.allowance.rule
+  allowance = in_seconds(contract.allowance.rule)
   terms = Terms { call, start: start.at, stop: stop.at, allowance, excuses }
   sheet = timesheet.count(terms)
   owed = bill.settle(sheet.counted, allowance, contract.demurrage.rule, contract.despatch?.rule)

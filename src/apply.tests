@@ -13,11 +13,13 @@ fn run(clauses: Str, rows: Str) -> Outcome {
 }
 
 fn hours_counted(clauses: Str, rows: Str) -> Text {
-  calendar.format_hours(run(clauses, rows).sheet.counted)
+  seconds = run(clauses, rows).sheet.counted
+  expect seconds % 60 == 0
+  calendar.format_hours(seconds / 60)
 }
 
 test "an overrun is billed" {
-  expect run("", "").bill is :demurrage(charge) and charge.minutes == 120 and charge.amount == 200
+  expect run("", "").bill is :demurrage(charge) and charge.seconds == 7200 and charge.amount == 200
 }
 
 test "showers that overlap are deducted once" {

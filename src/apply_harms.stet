@@ -53,7 +53,7 @@ pub proof fn an_unexcused_minute_always_counts(contract: Contract, log: PortLog,
 // Demurrage is never for more time than the clock ran beyond the allowance.
 pub proof fn a_quick_ship_never_pays(contract: Contract, log: PortLog) {
   claim if apply(contract, log) returns outcome and outcome.bill is :demurrage(charge) {
-    0 < charge.minutes <= outcome.stop.at - outcome.start.at - contract.allowance.rule
+    0 < charge.seconds <= 60 * (outcome.stop.at - outcome.start.at - contract.allowance.rule)
   }
 
   if apply(contract, log) returns outcome {

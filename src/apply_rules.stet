@@ -53,7 +53,7 @@ pub spec fn are_terms_of(
 ) -> Bool {
   terms.start == start
     and terms.stop == stop
-    and terms.allowance == contract.allowance.rule
+    and terms.allowance == 60 * contract.allowance.rule
     and is_whole_call(facts.log, start, stop, terms.call)
     and terms.excuses.size == contract.excuses.size
     and every index, clause in contract.excuses {
@@ -64,7 +64,7 @@ pub spec fn are_terms_of(
 // The clock starts and stops, no definitions go too deep, and no rate could make an amount too
 // large.
 pub spec fn can_bill(facts: Facts, contract: Contract) -> Bool {
-  longest = calendar.last_minute - calendar.first_minute
+  longest = 60 * (calendar.last_minute - calendar.first_minute)
   can_decide(facts, contract.starts)
     and can_decide(facts, contract.stops)
     and (every clause in contract.excuses { is_shallow(facts, clause.rule.condition) })

@@ -1,12 +1,12 @@
 // What's owed for the time that a ship used.
-import ./calendar { Length }
+import ./calendar { Length, Seconds, in_seconds }
 
 pub type Money = Decimal(2)
 
 // An amount for each `per` minutes, and pro rata for fewer.
 pub data Rate { currency: Text, amount: Money, per: Length } where amount >= 0 and per > 0
 
-pub data Charge { minutes: Length, rate: Rate, amount: Money }
+pub data Charge { seconds: Seconds, rate: Rate, amount: Money }
 
 // The charterer pays demurrage for an overrun. Some contracts have the owner pay despatch for time
 // that's saved.
@@ -14,18 +14,19 @@ pub type Bill = demurrage(Charge) | despatch(Charge) | nothing_owed
 
 pub data AmountTooLarge {}
 
-// The amount is the exact price of the minutes, to the nearest cent, with half a cent rounded up.
-pub spec fn is_priced(charge: Charge, minutes: Int, rate: Rate) -> Bool {
-  excess = charge.amount.units * rate.per - rate.amount.units * minutes
-  charge.minutes == minutes and charge.rate == rate and -rate.per < 2 * excess <= rate.per
+// The amount is the exact price of the seconds, to the nearest cent, with half a cent rounded up.
+pub spec fn is_priced(charge: Charge, seconds: Int, rate: Rate) -> Bool {
+  per = 60 * rate.per
+  excess = charge.amount.units * per - rate.amount.units * seconds
+  charge.seconds == seconds and charge.rate == rate and -per < 2 * excess <= per
 }
 
-fn charge_for(minutes: Length, rate: Rate) -> Charge {
-  amount = rate.amount.mul_div(minutes, rate.per, :half_up) else fail AmountTooLarge {}
-  Charge { minutes, rate, amount }
+fn charge_for(seconds: Seconds, rate: Rate) -> Charge {
+  amount = rate.amount.mul_div(seconds, in_seconds(rate.per), :half_up) else fail AmountTooLarge {}
+  Charge { seconds, rate, amount }
 }
 
-pub fn settle(counted: Length, allowance: Length, demurrage: Rate, despatch: Rate?) -> Bill {
+pub fn settle(counted: Seconds, allowance: Seconds, demurrage: Rate, despatch: Rate?) -> Bill {
   claim if succeeds {
     match result {
       :demurrage(charge) =>
@@ -60,6 +61,6 @@ pub fn settle(counted: Length, allowance: Length, demurrage: Rate, despatch: Rat
   :nothing_owed
 }
 
-pub spec fn is_too_large(minutes: Int, rate: Rate) -> Bool {
-  rate.amount.units * minutes > Int.max_value() * rate.per
+pub spec fn is_too_large(seconds: Int, rate: Rate) -> Bool {
+  rate.amount.units * seconds > Int.max_value() * 60 * rate.per
 }

@@ -19,6 +19,13 @@ pub type FarMinute = Int where -16_000_000_000_000 <= it <= 16_000_000_000_000
 // A length of time, in minutes.
 pub type Length = Int where 0 <= it <= last_minute - first_minute
 
+pub const seconds_per_minute = 60
+
+// A length of counted time, which needn't be whole minutes.
+pub type Seconds = Int where 0 <= it <= (last_minute - first_minute) * seconds_per_minute
+
+pub fn in_seconds(length: Length) -> Seconds { length * seconds_per_minute }
+
 // Minutes since midnight. The end of a day, 24:00, is allowed, since ships' logs use it.
 pub type TimeOfDay = Int where 0 <= it <= day
 

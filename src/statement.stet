@@ -3,7 +3,7 @@ import printf
 import unicode
 import ./apply { Outcome }
 import ./bill { Charge, Money, Rate }
-import ./calendar { Length, Minute, format_days, format_hours, format_with_weekday }
+import ./calendar { Minute, Seconds, format_days, format_hours, format_with_weekday, in_seconds }
 import ./contract { Contract, Heading }
 import ./timesheet { Answer, Ruling, Verdict }
 
@@ -44,16 +44,16 @@ fn clauses_behind(ruling: Ruling, contract: Contract, outcome: Outcome) -> Text 
 
 fn stretch_table(contract: Contract, outcome: Outcome) -> Text {
   var rows: List<List<Text>> = [["From", "To", "Length", "Counted", "Total", "Verdict", "Clause"]]
-  var total: Length = 0
+  var total: Seconds = 0
   for stretch in outcome.sheet.stretches {
-    total += stretch.counted()
-    is_counted = stretch.counted() > 0
+    total += stretch.counted
+    is_counted = stretch.counted > 0
     rows.push([
       format_with_weekday(stretch.span.from),
       format_with_weekday(stretch.span.to),
       format_hours(stretch.span.length()),
-      if is_counted { format_hours(stretch.counted()) } else { "-" },
-      if is_counted { format_hours(total) } else { "" },
+      if is_counted { format_counted(stretch.counted) } else { "-" },
+      if is_counted { format_counted(total) } else { "" },
       verdict_text(stretch.ruling.verdict),
       clauses_behind(stretch.ruling, contract, outcome),
     ])
@@ -63,13 +63,13 @@ fn stretch_table(contract: Contract, outcome: Outcome) -> Text {
 }
 
 // Returns the moment that the allowance ran out, if it did.
-fn spent_at(allowance: Length, outcome: Outcome) -> Minute? {
+fn spent_at(allowance: Seconds, outcome: Outcome) -> Minute? {
   if allowance == 0 or outcome.sheet.counted < allowance { return none }
   outcome.sheet.stretches.last_where(stretch => stretch.ruling.verdict is :laytime)?.span.to
 }
 
 fn summary(contract: Contract, outcome: Outcome) -> Text {
-  allowance = contract.allowance.rule
+  allowance = in_seconds(contract.allowance.rule)
   counted = outcome.sheet.counted
   var rows = List<List<Text>>()
   rows.push(["Clock starts", format_with_weekday(outcome.start.at), cite(outcome.start.clause)])
@@ -89,7 +89,11 @@ fn summary(contract: Contract, outcome: Outcome) -> Text {
   unicode.format_table(rows, [])
 }
 
-fn both_ways(length: Length) -> Text { "{format_hours(length)} ({format_days(length)})" }
+fn format_counted(seconds: Seconds) -> Text { format_hours(seconds / calendar.seconds_per_minute) }
+
+fn both_ways(seconds: Seconds) -> Text {
+  "{format_counted(seconds)} ({format_days(seconds / calendar.seconds_per_minute)})"
+}
 
 fn format_money(amount: Money, rate: Rate) -> Text {
   "{rate.currency} {amount.text().with_commas()}"
@@ -104,7 +108,7 @@ fn describe(charge: Charge, kind: Str, clause: Heading) -> Text {
     else => panic("a rate is per day, hour or minute")
   }
 
-  "{format_money(charge.amount, rate)} in {kind}, for {format_hours(charge.minutes)} at "
+  "{format_money(charge.amount, rate)} in {kind}, for {format_counted(charge.seconds)} at "
     + "{format_money(rate.amount, rate)} per {unit} (clause {clause.label})."
 }
 

@@ -1,10 +1,10 @@
-// Splits a port call into stretches, and counts the minutes that go against the allowance.
+// Splits a port call into stretches, and counts the seconds that go against the allowance.
 //
 // The spec functions at the end say what the answer is, a minute at a time. The code jumps from one
 // change to the next, and is proved to agree with them on every minute.
 part timesheet_harms
 
-import ./calendar { Length, Minute }
+import ./calendar { Minute, Seconds, in_seconds, seconds_per_minute }
 import ./periods { DatedSpan, Periods, Span, covers }
 
 // When an excuse is in force, relative to the moment that the allowance runs out.
@@ -18,7 +18,7 @@ pub data Terms {
   call: DatedSpan,
   start: Minute,
   stop: Minute,
-  allowance: Length,
+  allowance: Seconds,
   excuses: List<Excuse>,
 }
 
@@ -30,16 +30,9 @@ pub type Verdict = not_started | laytime | demurrage | excused | stopped
 // There's an answer for each of the excuses, in their order.
 pub data Ruling { verdict: Verdict, answers: List<Answer> }
 
-pub data Stretch { span: DatedSpan, ruling: Ruling }
+pub data Stretch { span: DatedSpan, ruling: Ruling, counted: Seconds }
 
-pub data Timesheet { stretches: List<Stretch>, counted: Length }
-
-pub fn Stretch.counted(self) -> Length {
-  match @ruling.verdict {
-    :laytime | :demurrage => @span.length()
-    :not_started | :excused | :stopped => 0
-  }
-}
+pub data Timesheet { stretches: List<Stretch>, counted: Seconds }
 
 table answer_when_met(phase: Phase, is_spent: Bool) -> Answer {
   :always      | _     => :applies
@@ -49,8 +42,8 @@ table answer_when_met(phase: Phase, is_spent: Bool) -> Answer {
   :once_spent  | true  => :applies
 }
 
-// Decides one minute, given how many were counted before it.
-fn Terms.ruling_at(self, minute: Minute, used: Length) -> Ruling {
+// Decides one minute, given how much was counted before it.
+fn Terms.ruling_at(self, minute: Minute, used: Seconds) -> Ruling {
   claim is_right(self, result, minute, used)
 
   is_running = @start <= minute < @stop
@@ -91,19 +84,26 @@ fn Terms.next_change(self, minute: Minute) -> Minute {
 }
 
 // Returns a stretch from this minute in which nothing can change, though the next may match it.
-fn Terms.step(self, minute: Minute, used: Length) -> Stretch {
+fn Terms.step(self, minute: Minute, used: Seconds) -> Stretch {
   proved require @call.from <= minute < @call.to and used == used_before(self, minute)
   claim minute == result.span.from < result.span.to <= @call.to
   claim is_right_throughout(self, result)
-  claim used + result.counted() == used_before(self, result.span.to)
-  claim min(used, @allowance) + laytime_in(result) == min(used + result.counted(), @allowance)
+  claim used + result.counted == used_before(self, result.span.to)
+  claim min(used, @allowance) + laytime_in(result) == min(used + result.counted, @allowance)
 
   ruling = @ruling_at(minute, used)
   var to = @next_change(minute)
-  if ruling.verdict is :laytime { to = min(to, minute + (@allowance - used)) }
+  var counted = if ruling.verdict is :laytime | :demurrage { in_seconds(to - minute) } else { 0 }
+
+  // The stretch ends with the minute in which the allowance runs out, which counts what was left.
+  left = @allowance - used
+  if ruling.verdict is :laytime and counted > left {
+    to = minute + left.ceil_div(seconds_per_minute)
+    counted = left
+  }
 
   proof ruling_lasts(self, ruling, minute, to)
-  Stretch { span: Span { from: minute, to }, ruling }
+  Stretch { span: Span { from: minute, to }, ruling, counted }
 }
 
 pub fn count(terms: Terms) -> Timesheet {
@@ -116,28 +116,32 @@ pub fn count(terms: Terms) -> Timesheet {
   // Time is split only where an answer changes.
   claim has_no_needless_split(result.stretches)
 
-  // The counted stretches add up to the total, which is the number of minutes that count.
-  claim result.counted == result.stretches.sum(stretch => stretch.counted())
+  // Each stretch counts what its own minutes do, and they add up to the total.
+  claim every stretch in result.stretches { is_counted_right(terms, stretch) }
+  claim result.counted == result.stretches.sum(stretch => stretch.counted)
   claim result.counted == used_before(terms, terms.call.to)
 
-  // No minute of the allowance is lost to demurrage, and none is given beyond it.
+  // No second of the allowance is lost to demurrage, and none is given beyond it.
   claim result.stretches.sum(stretch => laytime_in(stretch)) == min(result.counted, terms.allowance)
 
-  var stretches = List<Stretch>(), minute = terms.call.from, used: Length = 0
+  var stretches = List<Stretch>(), minute = terms.call.from, used: Seconds = 0
   while minute < terms.call.to {
     invariant terms.call.from <= minute <= terms.call.to
     invariant tiles(stretches, terms.call.from, minute)
     invariant every stretch in stretches { is_right_throughout(terms, stretch) }
+    invariant every stretch in stretches { is_counted_right(terms, stretch) }
     invariant has_no_needless_split(stretches)
-    invariant used == stretches.sum(stretch => stretch.counted())
+    invariant used == stretches.sum(stretch => stretch.counted)
     invariant used == used_before(terms, minute)
     invariant stretches.sum(stretch => laytime_in(stretch)) == min(used, terms.allowance)
 
     next = terms.step(minute, used)
     minute = next.span.to
-    used += next.counted()
+    used += next.counted
     if stretches.last() is some(last) and last.ruling == next.ruling {
-      stretches[stretches.size - 1].span.to = minute
+      edit joined = stretches[stretches.size - 1]
+      joined.span.to = minute
+      joined.counted += next.counted
     } else {
       stretches.push(next)
     }
@@ -160,7 +164,7 @@ pub spec fn has_no_needless_split(stretches: [Stretch]) -> Bool {
 }
 
 pub spec fn laytime_in(stretch: Stretch) -> Int {
-  if stretch.ruling.verdict is :laytime { stretch.span.to - stretch.span.from } else { 0 }
+  if stretch.ruling.verdict is :laytime { stretch.counted } else { 0 }
 }
 
 spec fn is_steady(excuse: Excuse, from: Int, to: Int) -> Bool {
@@ -187,14 +191,15 @@ spec fn counts(terms: Terms, minute: Int, used: Int) -> Bool {
   terms.start <= minute < terms.stop and not is_excused(terms, minute, used)
 }
 
-// How many minutes of the call have counted before this one.
+// How many seconds of the call have counted before this minute.
 pub spec fn used_before(terms: Terms, minute: Int) -> Int {
-  claim 0 <= result <= max(minute - terms.call.from, 0)
+  claim 0 <= result <= 60 * max(minute - terms.call.from, 0)
   decreases minute - terms.call.from
 
   if minute <= terms.call.from { return 0 }
   used = used_before(terms, minute - 1)
-  if counts(terms, minute - 1, used) { used + 1 } else { used }
+  after = if counts(terms, minute - 1, used) { used + 60 } else { used }
+  if used < terms.allowance { min(after, terms.allowance) } else { after }
 }
 
 spec fn is_right(terms: Terms, ruling: Ruling, minute: Int, used: Int) -> Bool {
@@ -219,17 +224,27 @@ pub spec fn is_right_throughout(terms: Terms, stretch: Stretch) -> Bool {
   }
 }
 
+pub spec fn is_counted_right(terms: Terms, stretch: Stretch) -> Bool {
+  stretch.counted == used_before(terms, stretch.span.to) - used_before(terms, stretch.span.from)
+}
+
 // A ruling holds for as long as no clause's condition changes and the allowance doesn't run out.
 proof fn ruling_lasts(terms: Terms, ruling: Ruling, from: Int, to: Int) {
   require terms.call.from <= from <= to
   require is_right(terms, ruling, from, used_before(terms, from))
   require not (from < terms.start < to) and not (from < terms.stop < to)
   require every excuse in terms.excuses { is_steady(excuse, from, to) }
-  require if ruling.verdict is :laytime { used_before(terms, from) + to - from <= terms.allowance }
+  require if ruling.verdict is :laytime {
+    used_before(terms, from) + (to - 1 - from) * 60 < terms.allowance
+  }
+
   claim every minute in from..to { is_right(terms, ruling, minute, used_before(terms, minute)) }
-  claim used_before(terms, to)
-    == used_before(terms, from)
-      + if ruling.verdict is :laytime | :demurrage { to - from } else { 0 }
+  claim used_before(terms, to) == match ruling.verdict {
+    :laytime => min(used_before(terms, from) + (to - from) * 60, terms.allowance)
+    :demurrage => used_before(terms, from) + (to - from) * 60
+    :not_started | :excused | :stopped => used_before(terms, from)
+  }
+
   decreases to - from
 
   if from < to { ruling_lasts(terms, ruling, from, to - 1) }

@@ -1,3 +1,4 @@
+import ./calendar { Length }
 import ./periods { Early, spans_of }
 
 fn excuse(phase: Phase, pairs: [(Early, Early)]) -> Excuse {
@@ -6,7 +7,8 @@ fn excuse(phase: Phase, pairs: [(Early, Early)]) -> Excuse {
 
 // The call is from 0 to 12, and the clock runs from 1 to 11.
 fn terms_of(allowance: Length, take excuses: List<Excuse>) -> Terms {
-  Terms { call: Span { from: 0, to: 12 }, start: 1, stop: 11, allowance, excuses }
+  call = Span { from: 0, to: 12 }
+  Terms { call, start: 1, stop: 11, allowance: in_seconds(allowance), excuses }
 }
 
 // Writes each stretch as its end and its verdict.
@@ -21,7 +23,7 @@ test "overlapping excuses deduct a minute once, and each is named" {
   expect outline(terms)
     == "not_started 1, laytime 2, excused 4, excused 6, excused 8, laytime 11, stopped 12"
   expect count(terms).stretches[3].ruling.answers == [Answer.applies, Answer.applies]
-  expect count(terms).counted == 4
+  expect count(terms).counted == 4 * 60
 }
 
 test "an excuse that begins as the allowance runs out has lapsed" {

@@ -23,7 +23,7 @@ proof fn tiles_hold_once(stretches: [Stretch], from: Int, to: Int, minute: Int) 
 
 // No more time is ever counted than the clock has run.
 pub proof fn never_more_than_the_clock_ran(terms: Terms, minute: Int) {
-  claim used_before(terms, minute) <= max(min(minute, terms.stop) - terms.start, 0)
+  claim used_before(terms, minute) <= 60 * max(min(minute, terms.stop) - terms.start, 0)
   decreases minute - terms.call.from
 
   if minute > terms.call.from { never_more_than_the_clock_ran(terms, minute - 1) }
