@@ -8,7 +8,7 @@ import ./facts { Facts, NeverCame, holds, is_shallow, is_shallow_time, time_mean
 import ./mistake { Mistake }
 import ./periods { DatedSpan, Span, covers }
 import ./port_log { PortLog }
-import ./timesheet { Excuse, Terms, Timesheet }
+import ./timesheet { Reduction, Terms, Timesheet }
 
 // When the clock starts or stops, and the clause that says so.
 pub data Turn { at: Minute, clause: Heading }
@@ -16,8 +16,8 @@ pub data Turn { at: Minute, clause: Heading }
 // A start or stop clause that gave no time, and why.
 pub data Unused { clause: Heading, reason: Text }
 
-// Each stretch's answers are in the order of the contract's excuses. `terms` is what the sheet was
-// counted from, and is only there for claims to name.
+// Each stretch's answers are in the order of the contract's exceptions. `terms` is what the sheet
+// was counted from, and is only there for claims to name.
 pub data Outcome {
   start: Turn,
   stop: Turn,
@@ -71,24 +71,24 @@ fn outcome_of(contract: Contract, log: PortLog) -> Outcome {
   start = earliest(facts, contract.starts, "starts", edit unused)
   stop = earliest(facts, contract.stops, "stops", edit unused)
   call = whole_call(log, start.at, stop.at)
-  excuses = contract.excuses.map(clause => excuse_in(facts, clause, call))
+  reductions = contract.exceptions.map(clause => reduction_in(facts, clause, call))
 
   allowance = in_seconds(contract.allowance.rule)
-  terms = Terms { call, start: start.at, stop: stop.at, allowance, excuses }
+  terms = Terms { call, start: start.at, stop: stop.at, allowance, reductions }
   sheet = timesheet.count(terms)
   owed = bill.settle(sheet.counted, allowance, contract.demurrage.rule, contract.despatch?.rule)
   Outcome { start, stop, unused, sheet, bill: owed, terms: proof_only(terms) }
 }
 
-fn excuse_in(facts: Facts, clause: Clause<Exception>, call: Span) -> Excuse {
+fn reduction_in(facts: Facts, clause: Clause<Exception>, call: Span) -> Reduction {
   claim fails == not is_shallow(facts, clause.rule.condition)
-  claim if succeeds { is_excuse_of(facts, clause.rule, call, result) }
+  claim if succeeds { is_reduction_of(facts, clause.rule, call, result) }
 
   periods = facts.periods(clause.rule.condition, call) catch TooDeep(_) {
     fail too_deep(clause.heading)
   }
 
-  Excuse { periods, phase: clause.rule.phase }
+  Reduction { periods, phase: clause.rule.phase, share: 0 }
 }
 
 // Of the clauses that give a time, the earliest decides, and of those that tie, the first written.

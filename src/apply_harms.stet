@@ -13,7 +13,7 @@ pub spec fn is_counted(outcome: Outcome, minute: Int) -> Bool {
 pub proof fn an_excused_minute_never_counts(contract: Contract, log: PortLog, minute: Int) {
   spec facts = Facts { definitions: contract.definitions, log }
   claim if apply(contract, log) returns outcome and is_counted(outcome, minute) {
-    every clause in contract.excuses {
+    every clause in contract.exceptions {
       clause.rule.phase != :always or not holds(facts, clause.rule.condition, minute)
     }
   }
@@ -34,14 +34,17 @@ pub proof fn only_the_clocks_minutes_count(contract: Contract, log: PortLog, min
 pub proof fn an_unexcused_minute_always_counts(contract: Contract, log: PortLog, minute: Int) {
   spec facts = Facts { definitions: contract.definitions, log }
 
-  require every clause in contract.excuses { not holds(facts, clause.rule.condition, minute) }
+  require every clause in contract.exceptions { not holds(facts, clause.rule.condition, minute) }
 
   claim if apply(contract, log) returns outcome and outcome.start.at <= minute < outcome.stop.at {
     is_counted(outcome, minute)
   }
 
   if apply(contract, log) returns outcome and outcome.start.at <= minute < outcome.stop.at {
-    prove every excuse in outcome.terms.excuses { not covers(excuse.periods.spans, minute) }
+    prove every reduction in outcome.terms.reductions {
+      not covers(reduction.periods.spans, minute)
+    }
+
     timesheet.each_minute_is_shown_once(outcome.terms, minute)
     prove any stretch in outcome.sheet.stretches { stretch.span.has(minute) }
     prove every stretch in outcome.sheet.stretches {

@@ -38,9 +38,14 @@ pub spec fn is_whole_call(log: PortLog, start: Int, stop: Int, call: Span) -> Bo
     })
 }
 
-pub spec fn is_excuse_of(facts: Facts, rule: Exception, call: Span, excuse: Excuse) -> Bool {
-  excuse.phase == rule.phase and every minute in call.from..call.to {
-    covers(excuse.periods.spans, minute) == holds(facts, rule.condition, minute)
+pub spec fn is_reduction_of(
+  facts: Facts,
+  rule: Exception,
+  call: Span,
+  reduction: Reduction,
+) -> Bool {
+  reduction.phase == rule.phase and reduction.share == 0 and every minute in call.from..call.to {
+    covers(reduction.periods.spans, minute) == holds(facts, rule.condition, minute)
   }
 }
 
@@ -55,9 +60,9 @@ pub spec fn are_terms_of(
     and terms.stop == stop
     and terms.allowance == 60 * contract.allowance.rule
     and is_whole_call(facts.log, start, stop, terms.call)
-    and terms.excuses.size == contract.excuses.size
-    and every index, clause in contract.excuses {
-      is_excuse_of(facts, clause.rule, terms.call, terms.excuses[index])
+    and terms.reductions.size == contract.exceptions.size
+    and every index, clause in contract.exceptions {
+      is_reduction_of(facts, clause.rule, terms.call, terms.reductions[index])
     }
 }
 
@@ -67,7 +72,7 @@ pub spec fn can_bill(facts: Facts, contract: Contract) -> Bool {
   longest = 60 * (calendar.last_minute - calendar.first_minute)
   can_decide(facts, contract.starts)
     and can_decide(facts, contract.stops)
-    and (every clause in contract.excuses { is_shallow(facts, clause.rule.condition) })
+    and (every clause in contract.exceptions { is_shallow(facts, clause.rule.condition) })
     and not bill.is_too_large(longest, contract.demurrage.rule)
     and not (contract.despatch is some(clause) and bill.is_too_large(longest, clause.rule))
 }

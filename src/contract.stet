@@ -52,5 +52,5 @@ pub data Contract {
   despatch: Clause<Rate>?,
   starts: List<Clause<Time>>,
   stops: List<Clause<Time>>,
-  excuses: List<Clause<Exception>>,
+  exceptions: List<Clause<Exception>>,
 }

@@ -17,7 +17,7 @@ type Draft {
   despatch: Clause<Rate>? = none,
   starts: List<Clause<Time>> = [],
   stops: List<Clause<Time>> = [],
-  excuses: List<Clause<Exception>> = [],
+  exceptions: List<Clause<Exception>> = [],
 }
 
 // Each of these looks like a line break in some editor, so it has to end a comment too.
@@ -90,7 +90,10 @@ fn Draft.read_clause(edit self, edit words: Words) {
     @stops.push(Clause { heading, rule: @read_trigger(edit words) })
   } else if words.eat("excuse") {
     condition = @names.condition(edit words)
-    @excuses.push(Clause { heading, rule: Exception { condition, phase: read_phase(edit words) } })
+    @exceptions.push(Clause {
+      heading,
+      rule: Exception { condition, phase: read_phase(edit words) },
+    })
   } else {
     fail words.expected("'allow', 'start', 'stop', 'excuse', 'demurrage' or 'despatch'")
   }
@@ -184,6 +187,6 @@ fn Draft.finish(take self) -> Contract {
     despatch: @despatch,
     starts: @starts,
     stops: @stops,
-    excuses: @excuses,
+    exceptions: @exceptions,
   }
 }

@@ -21,7 +21,7 @@ fn cite(clause: Heading) -> Text {
 
 fn excuses_that(answer: Answer, contract: Contract, ruling: Ruling) -> List<Text> {
   var cited = List<Text>()
-  for at, excuse in contract.excuses {
+  for at, excuse in contract.exceptions {
     if ruling.answers[at] == answer { cited.push(cite(excuse.heading)) }
   }
 

@@ -4,13 +4,17 @@
 // change to the next, and is proved to agree with them on every minute.
 part timesheet_harms
 
-import ./calendar { Minute, Seconds, in_seconds, seconds_per_minute }
+import ./calendar { Minute, Seconds, seconds_per_minute }
 import ./periods { DatedSpan, Periods, Span, covers }
 
-// When an excuse is in force, relative to the moment that the allowance runs out.
+// When a clause is in force, relative to the moment that the allowance runs out.
 pub type Phase = always | until_spent | once_spent
 
-pub data Excuse { periods: Periods, phase: Phase }
+// How many seconds of a minute count.
+pub type Share = Int where 0 <= it <= seconds_per_minute
+
+// A clause that has some minutes count less than in full. An excuse's share is 0.
+pub data Reduction { periods: Periods, phase: Phase, share: Share }
 
 // A contract's clauses, once they've been given the times in a log. The clock runs from `start` up
 // to `stop`, and so never if the work was over before it was due to start.
@@ -19,17 +23,18 @@ pub data Terms {
   start: Minute,
   stop: Minute,
   allowance: Seconds,
-  excuses: List<Excuse>,
+  reductions: List<Reduction>,
 }
 
-// What one excuse says of a minute. It has `lapsed` if only the spent allowance stops it applying.
+// What one clause says of a minute. It has `lapsed` if only the spent allowance stops it applying.
 pub type Answer = silent | applies | lapsed
 
 pub type Verdict = not_started | laytime | demurrage | excused | stopped
 
-// There's an answer for each of the excuses, in their order.
-pub data Ruling { verdict: Verdict, answers: List<Answer> }
+// There's an answer for each of the reductions, in their order. The share is 0 unless time counts.
+pub data Ruling { verdict: Verdict, answers: List<Answer>, share: Share }
 
+// Each minute counts at the ruling's share, except that the allowance may cut the last one short.
 pub data Stretch { span: DatedSpan, ruling: Ruling, counted: Seconds }
 
 pub data Timesheet { stretches: List<Stretch>, counted: Seconds }
@@ -48,16 +53,21 @@ fn Terms.ruling_at(self, minute: Minute, used: Seconds) -> Ruling {
 
   is_running = @start <= minute < @stop
   is_spent = used >= @allowance
-  answers = @excuses.map(excuse => {
-    is_met = is_running and excuse.periods.has(minute)
-    if is_met { answer_when_met(excuse.phase, is_spent) } else { Answer.silent }
+  answers = @reductions.map(reduction => {
+    is_met = is_running and reduction.periods.has(minute)
+    if is_met { answer_when_met(reduction.phase, is_spent) } else { Answer.silent }
   })
+
+  var share: Share = if is_running { seconds_per_minute } else { 0 }
+  for at, reduction in @reductions {
+    if answers[at] == :applies { share = min(share, reduction.share) }
+  }
 
   verdict: Verdict = if minute >= @stop {
     :stopped
   } else if minute < @start {
     :not_started
-  } else if answers.has(:applies) {
+  } else if share == 0 {
     :excused
   } else if is_spent {
     :demurrage
@@ -65,20 +75,20 @@ fn Terms.ruling_at(self, minute: Minute, used: Seconds) -> Ruling {
     :laytime
   }
 
-  Ruling { verdict, answers }
+  Ruling { verdict, answers, share }
 }
 
-// Returns the next minute at which the clock starts or stops, or an excuse's condition changes.
+// Returns the next minute at which the clock starts or stops, or a clause's condition changes.
 fn Terms.next_change(self, minute: Minute) -> Minute {
   require minute < @call.to
   claim minute < result <= @call.to
   claim not (minute < @start < result) and not (minute < @stop < result)
-  claim every excuse in @excuses { is_steady(excuse, minute, result) }
+  claim every reduction in @reductions { is_steady(reduction, minute, result) }
 
   var change = @call.to
   if minute < @start { change = min(change, @start) }
   if minute < @stop { change = min(change, @stop) }
-  for excuse in @excuses { change = excuse.periods.next_change(minute, change) }
+  for reduction in @reductions { change = reduction.periods.next_change(minute, change) }
 
   change
 }
@@ -93,12 +103,12 @@ fn Terms.step(self, minute: Minute, used: Seconds) -> Stretch {
 
   ruling = @ruling_at(minute, used)
   var to = @next_change(minute)
-  var counted = if ruling.verdict is :laytime | :demurrage { in_seconds(to - minute) } else { 0 }
+  var counted = (to - minute) * ruling.share
 
   // The stretch ends with the minute in which the allowance runs out, which counts what was left.
   left = @allowance - used
   if ruling.verdict is :laytime and counted > left {
-    to = minute + left.ceil_div(seconds_per_minute)
+    to = minute + left.ceil_div(ruling.share)
     counted = left
   }
 
@@ -167,28 +177,55 @@ pub spec fn laytime_in(stretch: Stretch) -> Int {
   if stretch.ruling.verdict is :laytime { stretch.counted } else { 0 }
 }
 
-spec fn is_steady(excuse: Excuse, from: Int, to: Int) -> Bool {
+spec fn is_steady(reduction: Reduction, from: Int, to: Int) -> Bool {
   every minute in from..to {
-    covers(excuse.periods.spans, minute) == covers(excuse.periods.spans, from)
+    covers(reduction.periods.spans, minute) == covers(reduction.periods.spans, from)
   }
 }
 
-spec fn answer_of(terms: Terms, excuse: Excuse, minute: Int, used: Int) -> Answer {
+spec fn answer_of(terms: Terms, reduction: Reduction, minute: Int, used: Int) -> Answer {
   if minute < terms.start or minute >= terms.stop { return :silent }
-  if not covers(excuse.periods.spans, minute) { return :silent }
-  match excuse.phase {
+  if not covers(reduction.periods.spans, minute) { return :silent }
+  match reduction.phase {
     :always => :applies
     :until_spent => if used < terms.allowance { :applies } else { :lapsed }
     :once_spent => if used < terms.allowance { :silent } else { :applies }
   }
 }
 
+spec fn applies(terms: Terms, reduction: Reduction, minute: Int, used: Int) -> Bool {
+  answer_of(terms, reduction, minute, used) == :applies
+}
+
 spec fn is_excused(terms: Terms, minute: Int, used: Int) -> Bool {
-  any excuse in terms.excuses { answer_of(terms, excuse, minute, used) == :applies }
+  any reduction in terms.reductions {
+    reduction.share == 0 and applies(terms, reduction, minute, used)
+  }
 }
 
 spec fn counts(terms: Terms, minute: Int, used: Int) -> Bool {
   terms.start <= minute < terms.stop and not is_excused(terms, minute, used)
+}
+
+// The lowest share among the reductions that apply, or the whole minute if none does.
+spec fn lowest_share(terms: Terms, reductions: [Reduction], minute: Int, used: Int) -> Int {
+  claim 0 <= result <= 60
+  claim every reduction in reductions {
+    if applies(terms, reduction, minute, used) { result <= reduction.share }
+  }
+
+  claim result == 60 or any reduction in reductions {
+    applies(terms, reduction, minute, used) and result == reduction.share
+  }
+
+  last = reductions.last() else return 60
+  others = lowest_share(terms, reductions[..reductions.size - 1], minute, used)
+  if applies(terms, last, minute, used) { min(others, last.share) } else { others }
+}
+
+spec fn share_of(terms: Terms, minute: Int, used: Int) -> Int {
+  if minute < terms.start or minute >= terms.stop { return 0 }
+  lowest_share(terms, terms.reductions, minute, used)
 }
 
 // How many seconds of the call have counted before this minute.
@@ -198,7 +235,7 @@ pub spec fn used_before(terms: Terms, minute: Int) -> Int {
 
   if minute <= terms.call.from { return 0 }
   used = used_before(terms, minute - 1)
-  after = if counts(terms, minute - 1, used) { used + 60 } else { used }
+  after = used + share_of(terms, minute - 1, used)
   if used < terms.allowance { min(after, terms.allowance) } else { after }
 }
 
@@ -212,9 +249,10 @@ spec fn is_right(terms: Terms, ruling: Ruling, minute: Int, used: Int) -> Bool {
   }
 
   is_right_verdict
-    and ruling.answers.size == terms.excuses.size
-    and every i in 0..terms.excuses.size {
-      ruling.answers[i] == answer_of(terms, terms.excuses[i], minute, used)
+    and ruling.share == share_of(terms, minute, used)
+    and ruling.answers.size == terms.reductions.size
+    and every i in 0..terms.reductions.size {
+      ruling.answers[i] == answer_of(terms, terms.reductions[i], minute, used)
     }
 }
 
@@ -233,15 +271,15 @@ proof fn ruling_lasts(terms: Terms, ruling: Ruling, from: Int, to: Int) {
   require terms.call.from <= from <= to
   require is_right(terms, ruling, from, used_before(terms, from))
   require not (from < terms.start < to) and not (from < terms.stop < to)
-  require every excuse in terms.excuses { is_steady(excuse, from, to) }
+  require every reduction in terms.reductions { is_steady(reduction, from, to) }
   require if ruling.verdict is :laytime {
-    used_before(terms, from) + (to - 1 - from) * 60 < terms.allowance
+    used_before(terms, from) + (to - 1 - from) * ruling.share < terms.allowance
   }
 
   claim every minute in from..to { is_right(terms, ruling, minute, used_before(terms, minute)) }
   claim used_before(terms, to) == match ruling.verdict {
-    :laytime => min(used_before(terms, from) + (to - from) * 60, terms.allowance)
-    :demurrage => used_before(terms, from) + (to - from) * 60
+    :laytime => min(used_before(terms, from) + (to - from) * ruling.share, terms.allowance)
+    :demurrage => used_before(terms, from) + (to - from) * ruling.share
     :not_started | :excused | :stopped => used_before(terms, from)
   }
 

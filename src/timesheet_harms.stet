@@ -29,26 +29,32 @@ pub proof fn never_more_than_the_clock_ran(terms: Terms, minute: Int) {
   if minute > terms.call.from { never_more_than_the_clock_ran(terms, minute - 1) }
 }
 
-// The second terms differ only in their excuses, and have all of the first's, in any order.
-pub spec fn adds_excuses(first: Terms, second: Terms) -> Bool {
+// The second terms differ only in their reductions. They have all of the first's, in any order, at
+// the same share or a lower one.
+pub spec fn reduces_as_much(first: Terms, second: Terms) -> Bool {
   first.call == second.call
     and first.start == second.start
     and first.stop == second.stop
     and first.allowance == second.allowance
-    and every excuse in first.excuses { second.excuses.has(excuse) }
+    and every given in first.reductions {
+      any kept in second.reductions {
+        kept.periods == given.periods and kept.phase == given.phase and kept.share <= given.share
+      }
+    }
 }
 
-// The charterer is never worse off for another excuse, though it moves the end of the allowance.
-pub proof fn another_excuse_never_costs_time(first: Terms, second: Terms) {
-  require adds_excuses(first, second)
+// The charterer is never worse off for another excuse or `count` clause, or for a lower share,
+// though it moves the end of the allowance.
+pub proof fn another_reduction_never_costs_time(first: Terms, second: Terms) {
+  require reduces_as_much(first, second)
   claim count(second).counted <= count(first).counted
 
   never_ahead(first, second, first.call.to)
 }
 
-// The owner loses nothing to an excuse that's given twice, and the order of excuses is no matter.
-pub proof fn repeating_an_excuse_changes_nothing(first: Terms, second: Terms) {
-  require adds_excuses(first, second) and adds_excuses(second, first)
+// The owner loses nothing to a clause that's given twice, and the order of clauses is no matter.
+pub proof fn repeating_a_reduction_changes_nothing(first: Terms, second: Terms) {
+  require reduces_as_much(first, second) and reduces_as_much(second, first)
   claim count(second).counted == count(first).counted
 
   never_ahead(first, second, first.call.to)
@@ -56,7 +62,7 @@ pub proof fn repeating_an_excuse_changes_nothing(first: Terms, second: Terms) {
 }
 
 proof fn never_ahead(first: Terms, second: Terms, minute: Int) {
-  require adds_excuses(first, second)
+  require reduces_as_much(first, second)
   claim used_before(second, minute) <= used_before(first, minute)
   decreases minute - first.call.from
 
