@@ -98,6 +98,7 @@ it.
 | `excuse CONDITION` | These minutes don't count, even on demurrage. |
 | `excuse CONDITION until the allowance is spent` | The excuse lapses when the allowance runs out. |
 | `excuse CONDITION once the allowance is spent` | The excuse only applies from then on. |
+| `count CONDITION at 50%`, `count CONDITION at 3/4` | These minutes count in part. It may end with `until` or `once`, as an excuse may. |
 | `demurrage USD 18,000 per day` | What the charterer pays for an overrun, pro rata. It may be `per hour` or `per minute`. |
 | `despatch USD 9,000 per day` | What the owner pays for the allowance that's left. |
 
@@ -137,6 +138,81 @@ Three kinds of phrase have a fixed meaning. Wherever else a phrase could be read
 | `6 hours after TIME` | So much later, by the clock on the wall. |
 | `next CONDITION from TIME` | The first minute that meets it, which may be TIME itself. |
 | `later of TIME, TIME` | Whichever is later. Both have to come. |
+
+## Time that counts in part
+A `count` clause has the minutes of any condition count at a share. With `once the allowance is
+spent`, that gives half-rate demurrage.
+
+    tmp/main examples/swell.clauses examples/swell.csv
+
+The contract:
+
+```
+title "MV Sentosa Dawn, loading at Singapore"
+
+moments notice
+periods loading, crane-down, swell, storm
+
+clause 5 "Laytime":    allow 10 hours
+clause 6 "Notice":     start 6 hours after notice
+clause 7 "Completion": stop at end of loading
+clause 8 "Crane":      count crane-down at 3/4
+clause 9 "Swell":      count swell at 50% until the allowance is spent
+clause 10 "Storm":     count storm at 50% once the allowance is spent
+clause 11 "Demurrage": demurrage USD 18,000 per day
+```
+
+The log:
+
+```
+event,from,to
+notice,2027-03-01 02:00,
+loading,2027-03-01 08:00,2027-03-02 02:00
+crane-down,2027-03-01 10:00,2027-03-01 13:00
+swell,2027-03-01 12:00,2027-03-01 14:15
+storm,2027-03-01 18:00,2027-03-01 23:15
+swell,2027-03-01 22:00,2027-03-01 23:15
+```
+
+The statement:
+
+```
+MV Sentosa Dawn, loading at Singapore
+
+From                  To                    Length  Share  Counted     Total  Verdict      Clause
+Mon 2027-03-01 02:00  Mon 2027-03-01 08:00    6:00      -        -            not started  6 Notice
+Mon 2027-03-01 08:00  Mon 2027-03-01 10:00    2:00   100%  2:00:00   2:00:00  laytime      5 Laytime
+Mon 2027-03-01 10:00  Mon 2027-03-01 12:00    2:00    3/4  1:30:00   3:30:00  laytime      5 Laytime; 8 Crane (3/4)
+Mon 2027-03-01 12:00  Mon 2027-03-01 13:00    1:00    50%  0:30:00   4:00:00  laytime      5 Laytime; 8 Crane (3/4); 9 Swell (50%)
+Mon 2027-03-01 13:00  Mon 2027-03-01 14:15    1:15    50%  0:37:30   4:37:30  laytime      5 Laytime; 9 Swell (50%)
+Mon 2027-03-01 14:15  Mon 2027-03-01 19:38    5:23   100%  5:22:30  10:00:00  laytime      5 Laytime
+Mon 2027-03-01 19:38  Mon 2027-03-01 22:00    2:22    50%  1:11:00  11:11:00  demurrage    11 Demurrage; 10 Storm (50%)
+Mon 2027-03-01 22:00  Mon 2027-03-01 23:15    1:15    50%  0:37:30  11:48:30  demurrage    11 Demurrage; 10 Storm (50%); 9 Swell (lapsed)
+Mon 2027-03-01 23:15  Tue 2027-03-02 02:00    2:45   100%  2:45:00  14:33:30  demurrage    11 Demurrage
+
+Clock starts     Mon 2027-03-01 08:00       6 Notice
+Allowance spent  Mon 2027-03-01 19:38
+Clock stops      Tue 2027-03-02 02:00       7 Completion
+Time allowed     10:00:00 (0d 10h 00m 00s)  5 Laytime
+Time counted     14:33:30 (0d 14h 33m 30s)
+Time over        4:33:30 (0d 04h 33m 30s)
+
+Note: the allowance runs out in the minute from 2027-03-01 19:37, which counts only 0:00:30.
+
+The charterer owes USD 3,418.75 in demurrage, for 4:33:30 at USD 18,000.00 per day (clause 11).
+```
+
+- A share is a whole percentage, or a fraction of whole numbers. It has to make a whole number of
+  seconds of a minute, from 1 to 59, so that no time is rounded. `5%`, `2/3` and `59/60` do. `1/7`,
+  `33%`, `0%`, `100%` and `1/0` are refused.
+- Where several `count` clauses apply, the minute counts at the lowest share. Shares are never added
+  or multiplied, so two cranes down at once need a clause of their own. Where an excuse applies too,
+  nothing counts.
+- If the allowance runs out partway through a minute, that minute counts only what was left, and a
+  note says so. The allowance is spent at that minute's end, and clauses switch there.
+- Demurrage and despatch are pro rata to the second.
+- The statement has the `Share` column, and shows seconds, if the contract has any `count` clause,
+  even one that never applies.
 
 ## What's proved, and what's tested
 The proofs begin with a contract and a log that have been read, and end with the stretches and the

@@ -88,7 +88,7 @@ fn reduction_in(facts: Facts, clause: Clause<Exception>, call: Span) -> Reductio
     fail too_deep(clause.heading)
   }
 
-  Reduction { periods, phase: clause.rule.phase, share: 0 }
+  Reduction { periods, phase: clause.rule.phase, share: clause.rule.share?.seconds else 0 }
 }
 
 // Of the clauses that give a time, the earliest decides, and of those that tie, the first written.

@@ -14,7 +14,9 @@ pub proof fn an_excused_minute_never_counts(contract: Contract, log: PortLog, mi
   spec facts = Facts { definitions: contract.definitions, log }
   claim if apply(contract, log) returns outcome and is_counted(outcome, minute) {
     every clause in contract.exceptions {
-      clause.rule.phase != :always or not holds(facts, clause.rule.condition, minute)
+      if clause.rule.share is none and clause.rule.phase == :always {
+        not holds(facts, clause.rule.condition, minute)
+      }
     }
   }
 }
@@ -34,7 +36,9 @@ pub proof fn only_the_clocks_minutes_count(contract: Contract, log: PortLog, min
 pub proof fn an_unexcused_minute_always_counts(contract: Contract, log: PortLog, minute: Int) {
   spec facts = Facts { definitions: contract.definitions, log }
 
-  require every clause in contract.exceptions { not holds(facts, clause.rule.condition, minute) }
+  require every clause in contract.exceptions {
+    if clause.rule.share is none { not holds(facts, clause.rule.condition, minute) }
+  }
 
   claim if apply(contract, log) returns outcome and outcome.start.at <= minute < outcome.stop.at {
     is_counted(outcome, minute)
@@ -42,7 +46,7 @@ pub proof fn an_unexcused_minute_always_counts(contract: Contract, log: PortLog,
 
   if apply(contract, log) returns outcome and outcome.start.at <= minute < outcome.stop.at {
     prove every reduction in outcome.terms.reductions {
-      not covers(reduction.periods.spans, minute)
+      reduction.share > 0 or not covers(reduction.periods.spans, minute)
     }
 
     timesheet.each_minute_is_shown_once(outcome.terms, minute)

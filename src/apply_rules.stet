@@ -38,15 +38,22 @@ pub spec fn is_whole_call(log: PortLog, start: Int, stop: Int, call: Span) -> Bo
     })
 }
 
+// An excuse gives a minute no seconds.
+pub spec fn share_given(rule: Exception) -> Int {
+  if rule.share is some(share) { share.seconds } else { 0 }
+}
+
 pub spec fn is_reduction_of(
   facts: Facts,
   rule: Exception,
   call: Span,
   reduction: Reduction,
 ) -> Bool {
-  reduction.phase == rule.phase and reduction.share == 0 and every minute in call.from..call.to {
-    covers(reduction.periods.spans, minute) == holds(facts, rule.condition, minute)
-  }
+  reduction.phase == rule.phase
+    and reduction.share == share_given(rule)
+    and every minute in call.from..call.to {
+      covers(reduction.periods.spans, minute) == holds(facts, rule.condition, minute)
+    }
 }
 
 pub spec fn are_terms_of(

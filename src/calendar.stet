@@ -76,3 +76,13 @@ pub fn format_hours(length: Length) -> Text { "{length / hour}:{(length % hour).
 pub fn format_days(length: Length) -> Text {
   "{length / day}d {(length % day / hour).zero_pad(2)}h {(length % hour).zero_pad(2)}m"
 }
+
+// Writes hours, minutes and seconds, as in 51:20:05.
+pub fn format_hours_with_seconds(seconds: Seconds) -> Text {
+  "{format_hours(seconds / seconds_per_minute)}:{(seconds % seconds_per_minute).zero_pad(2)}"
+}
+
+// Writes days, hours, minutes and seconds, as in 2d 03h 20m 05s.
+pub fn format_days_with_seconds(seconds: Seconds) -> Text {
+  "{format_days(seconds / seconds_per_minute)} {(seconds % seconds_per_minute).zero_pad(2)}s"
+}

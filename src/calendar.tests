@@ -33,3 +33,5 @@ expect format_with_weekday(-1) == "Wed 1969-12-31 23:59"
 expect format_with_weekday(3 * day + 5) == "Sun 1970-01-04 00:05"
 expect format_hours(3080) == "51:20"
 expect format_days(3080) == "2d 03h 20m"
+expect format_hours_with_seconds(3080 * 60 + 5) == "51:20:05"
+expect format_days_with_seconds(3080 * 60 + 5) == "2d 03h 20m 05s"

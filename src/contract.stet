@@ -3,6 +3,7 @@
 import ./bill { Rate }
 import ./calendar { Length, Minute }
 import ./periods { Span }
+import ./share { WrittenShare }
 import ./timesheet { Phase }
 
 // A moment is logged with one time, and a period with two.
@@ -41,7 +42,8 @@ pub data Heading { label: Text, title: Text?, line: Int }
 
 pub data Clause<T> { heading: Heading, rule: T }
 
-pub data Exception { condition: Condition, phase: Phase }
+// A `count` clause, or an excuse, which has no share.
+pub data Exception { condition: Condition, phase: Phase, share: WrittenShare? = none }
 
 pub data Contract {
   title: Text?,

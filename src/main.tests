@@ -7,6 +7,9 @@ const rain_statement: [u8] = embed "../examples/rain.txt"
 const new_year_clauses: [u8] = embed "../examples/new-year.clauses"
 const new_year_log: [u8] = embed "../examples/new-year.csv"
 const new_year_statement: [u8] = embed "../examples/new-year.txt"
+const swell_clauses: [u8] = embed "../examples/swell.clauses"
+const swell_log: [u8] = embed "../examples/swell.csv"
+const swell_statement: [u8] = embed "../examples/swell.txt"
 
 fn with_files(contract: [u8], log: [u8], scene: fn()) {
   scenarios.run(main, autostart: false, () => {
@@ -25,6 +28,12 @@ test "the first example's statement" with scenarios {
 test "the statement for a call over Chinese New Year" with scenarios {
   with_files(new_year_clauses, new_year_log, () => {
     expect run_command("contract log") == CommandResult { stdout: new_year_statement.utf8_lossy() }
+  })
+}
+
+test "the statement for time that counts in part" with scenarios {
+  with_files(swell_clauses, swell_log, () => {
+    expect run_command("contract log") == CommandResult { stdout: swell_statement.utf8_lossy() }
   })
 }
 

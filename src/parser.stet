@@ -4,6 +4,7 @@ import ./calendar { Length }
 import ./contract { Clause, Contract, EventKind, Exception, Heading, Time }
 import ./mistake { Mistake }
 import ./phrases { Names }
+import ./share
 import ./timesheet { Phase }
 import ./words { Words }
 
@@ -94,8 +95,10 @@ fn Draft.read_clause(edit self, edit words: Words) {
       heading,
       rule: Exception { condition, phase: read_phase(edit words) },
     })
+  } else if words.eat("count") {
+    @exceptions.push(Clause { heading, rule: @read_count(edit words) })
   } else {
-    fail words.expected("'allow', 'start', 'stop', 'excuse', 'demurrage' or 'despatch'")
+    fail words.expected("'allow', 'start', 'stop', 'excuse', 'count', 'demurrage' or 'despatch'")
   }
 }
 
@@ -140,6 +143,13 @@ fn Draft.read_trigger(self, edit words: Words) -> Time {
   tested = @names.time(edit words)
   words.insist_on("is during")
   :only_if(time, tested, @names.condition(edit words))
+}
+
+// `count` isn't a reserved word, since contracts already use it as a name.
+fn Draft.read_count(self, edit words: Words) -> Exception {
+  condition = @names.condition(edit words)
+  words.insist_on("at")
+  Exception { condition, share: share.read(edit words), phase: read_phase(edit words) }
 }
 
 fn read_phase(edit words: Words) -> Phase {

@@ -1,3 +1,5 @@
+import ./contract { Condition }
+
 // The least that a contract can say. It has six lines.
 pub const basic = """
   moments notice
@@ -28,6 +30,29 @@ test "each kind of clause is read" {
   expect contract.exceptions[0].rule
     == Exception { condition: :logged("rain"), phase: :until_spent }
   expect contract.exceptions[1].rule.phase == :once_spent
+}
+
+test "a count clause has a condition, a share and a phase, and keeps its place among the excuses" {
+  contract = parse("""
+    {basic}
+    clause 5: COUNT rain lasting at least 30 minutes at 3/4 once the allowance is spent
+    clause 6: excuse rain clause 7: count rain at 50%
+    """)
+
+  rain = Condition.logged("rain")
+  expect contract.exceptions.map(clause => clause.rule) == [
+    Exception {
+      condition: :per_spell(:whole, 30, rain),
+      phase: :once_spent,
+      share: share.WrittenShare { seconds: 45, text: "3/4" },
+    },
+    Exception { condition: rain, phase: :always },
+    Exception {
+      condition: rain,
+      phase: :always,
+      share: share.WrittenShare { seconds: 30, text: "50%" },
+    },
+  ]
 }
 
 test "a comment doesn't hide the clauses after it, however its line ends" {
@@ -101,6 +126,11 @@ expect complaint_about("clause 5: despatch 9000 per day")
 expect complaint_about("clause 5: excuse rain until loading")
   == "expected 'the allowance is spent', but found 'loading'"
 
+expect complaint_about("periods count clause 5: count count at 50%") == "no complaint"
+expect complaint_about("clause 5: count rain 50%") == "expected 'at', but found '50%'"
+expect complaint_about("clause 5: excuse rain at 50%").ends_with("but found 'at'")
+expect complaint_about("clause 5: count rain at 1/2/3").ends_with("but found '/3'")
+expect complaint_about("clause 5: count rain at 1/2%").ends_with("but found '%'")
 expect complaint_about("clause 5: excuse rain loading").ends_with("but found 'loading'")
 expect complaint_about("clause 5: excuse {"not ".repeat(1000)} rain") == "this is nested too deeply"
 
@@ -125,6 +155,8 @@ const rules: List<Text> = [
   "excuse rain lasting at least 1 hour 30 minutes unless loading until the allowance is spent",
   "excuse first 2 hours of each rain or 7 hours before 2027-02-06 or 1 day after Sunday",
   "excuse not loading once the allowance is spent",
+  "count 22:00 to 06:00 at 50% until the allowance is spent",
+  "count 2027-02-06 at 3/4",
 ]
 
 test "a rule with any word misspelled, or a stray one, is refused with its line" {

@@ -3,9 +3,33 @@ import printf
 import unicode
 import ./apply { Outcome }
 import ./bill { Charge, Money, Rate }
-import ./calendar { Minute, Seconds, format_days, format_hours, format_with_weekday, in_seconds }
-import ./contract { Contract, Heading }
+import ./calendar { Minute, Seconds, format_hours, format_with_weekday, seconds_per_minute }
+import ./contract { Clause, Contract, Exception, Heading }
 import ./timesheet { Answer, Ruling, Verdict }
+
+// Without a `count` clause, all that's counted is whole minutes.
+type Detail = whole_minutes | shares_and_seconds
+
+fn detail_for(contract: Contract) -> Detail {
+  has_count_clause = contract.exceptions.any(clause => clause.rule.share is not none)
+  if has_count_clause { :shares_and_seconds } else { :whole_minutes }
+}
+
+fn Detail.in_hours(self, seconds: Seconds) -> Text {
+  match self {
+    :whole_minutes => format_hours(seconds / seconds_per_minute)
+    :shares_and_seconds => calendar.format_hours_with_seconds(seconds)
+  }
+}
+
+fn Detail.both_ways(self, seconds: Seconds) -> Text {
+  in_days = match self {
+    :whole_minutes => calendar.format_days(seconds / seconds_per_minute)
+    :shares_and_seconds => calendar.format_days_with_seconds(seconds)
+  }
+
+  "{@in_hours(seconds)} ({in_days})"
+}
 
 table verdict_text(verdict: Verdict) -> Str {
   :not_started => "not started"
@@ -19,47 +43,84 @@ fn cite(clause: Heading) -> Text {
   if clause.title is some(title) { "{clause.label} {title}" } else { clause.label }
 }
 
-fn excuses_that(answer: Answer, contract: Contract, ruling: Ruling) -> List<Text> {
+fn cite_with_share(clause: Clause<Exception>) -> Text {
+  share = clause.rule.share else return cite(clause.heading)
+  "{cite(clause.heading)} ({share.text})"
+}
+
+fn cite_each(
+  answer: Answer,
+  contract: Contract,
+  ruling: Ruling,
+  cite_one: fn(Clause<Exception>) -> Text,
+) -> List<Text> {
   var cited = List<Text>()
-  for at, excuse in contract.exceptions {
-    if ruling.answers[at] == answer { cited.push(cite(excuse.heading)) }
+  for at, clause in contract.exceptions {
+    if ruling.answers[at] == answer { cited.push(cite_one(clause)) }
   }
 
   cited
 }
 
-// Names the clauses that decided a stretch, and then any that would have excused it but had lapsed.
+// Names the clause behind a stretch's verdict, then each excuse and `count` clause that applies,
+// and then any that would apply but have lapsed.
 fn clauses_behind(ruling: Ruling, contract: Contract, outcome: Outcome) -> Text {
   deciding: List<Text> = match ruling.verdict {
     :not_started => [cite(outcome.start.clause)]
     :laytime => [cite(contract.allowance.heading)]
     :demurrage => [cite(contract.demurrage.heading)]
-    :excused => excuses_that(:applies, contract, ruling)
+    :excused => []
     :stopped => [cite(outcome.stop.clause)]
   }
 
-  lapsed = excuses_that(:lapsed, contract, ruling).map(clause => "{clause} (lapsed)")
-  (deciding + lapsed).join("; ")
+  applying = cite_each(:applies, contract, ruling, cite_with_share)
+  lapsed = cite_each(:lapsed, contract, ruling, clause => "{cite(clause.heading)} (lapsed)")
+  (deciding + applying + lapsed).join("; ")
 }
 
-fn stretch_table(contract: Contract, outcome: Outcome) -> Text {
-  var rows: List<List<Text>> = [["From", "To", "Length", "Counted", "Total", "Verdict", "Clause"]]
-  var total: Seconds = 0
+// A share is shown as the first clause that gives it wrote it.
+fn share_text(ruling: Ruling, contract: Contract) -> Text {
+  if ruling.share == 0 { return "-" }
+  if ruling.share == seconds_per_minute { return "100%" }
+  for at, clause in contract.exceptions {
+    share = clause.rule.share else continue
+    if ruling.answers[at] == :applies and share.seconds == ruling.share { return share.text }
+  }
+
+  panic("a minute only counts in part under a count clause")
+}
+
+fn stretch_table(contract: Contract, outcome: Outcome, detail: Detail) -> Text {
+  share_column = 3
+  var headings: List<Text> = ["From", "To", "Length", "Counted", "Total", "Verdict", "Clause"]
+  var alignments: List<unicode.Align> = [:left, :left, :right, :right, :right]
+  if detail == :shares_and_seconds {
+    headings.insert(share_column, "Share")
+    alignments.insert(share_column, :right)
+  }
+
+  var rows: List<List<Text>> = [headings], total: Seconds = 0
   for stretch in outcome.sheet.stretches {
     total += stretch.counted
     is_counted = stretch.counted > 0
-    rows.push([
+    var row: List<Text> = [
       format_with_weekday(stretch.span.from),
       format_with_weekday(stretch.span.to),
       format_hours(stretch.span.length()),
-      if is_counted { format_counted(stretch.counted) } else { "-" },
-      if is_counted { format_counted(total) } else { "" },
+      if is_counted { detail.in_hours(stretch.counted) } else { "-" },
+      if is_counted { detail.in_hours(total) } else { "" },
       verdict_text(stretch.ruling.verdict),
       clauses_behind(stretch.ruling, contract, outcome),
-    ])
+    ]
+
+    if detail == :shares_and_seconds {
+      row.insert(share_column, share_text(stretch.ruling, contract))
+    }
+
+    rows.push(row)
   }
 
-  unicode.format_table(rows, [:left, :left, :right, :right, :right])
+  unicode.format_table(rows, alignments)
 }
 
 // Returns the moment that the allowance ran out, if it did.
@@ -68,8 +129,8 @@ fn spent_at(allowance: Seconds, outcome: Outcome) -> Minute? {
   outcome.sheet.stretches.last_where(stretch => stretch.ruling.verdict is :laytime)?.span.to
 }
 
-fn summary(contract: Contract, outcome: Outcome) -> Text {
-  allowance = in_seconds(contract.allowance.rule)
+fn summary(contract: Contract, outcome: Outcome, detail: Detail) -> Text {
+  allowance = calendar.in_seconds(contract.allowance.rule)
   counted = outcome.sheet.counted
   var rows = List<List<Text>>()
   rows.push(["Clock starts", format_with_weekday(outcome.start.at), cite(outcome.start.clause)])
@@ -78,28 +139,22 @@ fn summary(contract: Contract, outcome: Outcome) -> Text {
   }
 
   rows.push(["Clock stops", format_with_weekday(outcome.stop.at), cite(outcome.stop.clause)])
-  rows.push(["Time allowed", both_ways(allowance), cite(contract.allowance.heading)])
-  rows.push(["Time counted", both_ways(counted)])
+  rows.push(["Time allowed", detail.both_ways(allowance), cite(contract.allowance.heading)])
+  rows.push(["Time counted", detail.both_ways(counted)])
   if counted > allowance {
-    rows.push(["Time over", both_ways(counted - allowance)])
+    rows.push(["Time over", detail.both_ways(counted - allowance)])
   } else {
-    rows.push(["Time saved", both_ways(allowance - counted)])
+    rows.push(["Time saved", detail.both_ways(allowance - counted)])
   }
 
   unicode.format_table(rows, [])
-}
-
-fn format_counted(seconds: Seconds) -> Text { format_hours(seconds / calendar.seconds_per_minute) }
-
-fn both_ways(seconds: Seconds) -> Text {
-  "{format_counted(seconds)} ({format_days(seconds / calendar.seconds_per_minute)})"
 }
 
 fn format_money(amount: Money, rate: Rate) -> Text {
   "{rate.currency} {amount.text().with_commas()}"
 }
 
-fn describe(charge: Charge, kind: Str, clause: Heading) -> Text {
+fn describe(charge: Charge, kind: Str, clause: Heading, detail: Detail) -> Text {
   rate = charge.rate
   unit = match rate.per {
     calendar.day => "day"
@@ -108,27 +163,35 @@ fn describe(charge: Charge, kind: Str, clause: Heading) -> Text {
     else => panic("a rate is per day, hour or minute")
   }
 
-  "{format_money(charge.amount, rate)} in {kind}, for {format_counted(charge.seconds)} at "
+  "{format_money(charge.amount, rate)} in {kind}, for {detail.in_hours(charge.seconds)} at "
     + "{format_money(rate.amount, rate)} per {unit} (clause {clause.label})."
 }
 
-fn what_is_owed(contract: Contract, outcome: Outcome) -> Text {
+fn what_is_owed(contract: Contract, outcome: Outcome, detail: Detail) -> Text {
   match outcome.bill {
     :demurrage(charge) =>
-      "The charterer owes " + describe(charge, "demurrage", contract.demurrage.heading)
+      "The charterer owes " + describe(charge, "demurrage", contract.demurrage.heading, detail)
     :despatch(charge) => {
       clause = contract.despatch else panic("despatch is only billed under a despatch clause")
-      "The owner owes " + describe(charge, "despatch", clause.heading)
+      "The owner owes " + describe(charge, "despatch", clause.heading, detail)
     }
     :nothing_owed => "Nothing is owed."
   }
 }
 
-// Points out what's allowed, but could also come from a slip in the log.
+// Points out what's allowed, but could also come from a slip in the log, or look like one.
 fn notes(outcome: Outcome) -> Text? {
   var remarks = outcome.unused.map(unused => apply.explain(unused))
   if outcome.stop.at < outcome.start.at {
     remarks.push("the clock stops before it's due to start, so no time counts")
+  }
+
+  for stretch in outcome.sheet.stretches {
+    seconds = stretch.cut_short_to() else continue
+    remarks.push(
+      "the allowance runs out in the minute from {calendar.format(stretch.span.to - 1)}, "
+        + "which counts only {calendar.format_hours_with_seconds(seconds)}"
+    )
   }
 
   if remarks.is_empty() { return none }
@@ -136,11 +199,12 @@ fn notes(outcome: Outcome) -> Text? {
 }
 
 pub fn as_text(contract: Contract, outcome: Outcome) -> Text {
+  detail = detail_for(contract)
   var sections = List<Text>()
   if contract.title is some(title) { sections.push("{printf.replace_control_chars(title)}\n") }
-  sections.push(stretch_table(contract, outcome))
-  sections.push(summary(contract, outcome))
+  sections.push(stretch_table(contract, outcome, detail))
+  sections.push(summary(contract, outcome, detail))
   if notes(outcome) is some(text) { sections.push(text) }
-  sections.push("{what_is_owed(contract, outcome)}\n")
+  sections.push("{what_is_owed(contract, outcome, detail)}\n")
   sections.join("\n")
 }

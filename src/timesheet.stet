@@ -39,6 +39,12 @@ pub data Stretch { span: DatedSpan, ruling: Ruling, counted: Seconds }
 
 pub data Timesheet { stretches: List<Stretch>, counted: Seconds }
 
+// Returns what the last minute counts, if the allowance ran out partway through it.
+pub fn Stretch.cut_short_to(self) -> Seconds? {
+  shortfall = @span.length() * @ruling.share - @counted
+  if shortfall > 0 { @ruling.share - shortfall } else { none }
+}
+
 table answer_when_met(phase: Phase, is_spent: Bool) -> Answer {
   :always      | _     => :applies
   :until_spent | false => :applies
