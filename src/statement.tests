@@ -84,6 +84,16 @@ table Suffix  | text: Str {
   once_spent  | "once the allowance is spent"
 }
 
+table Portion | text: Str | seconds: Int {
+  half        | "1/2"     | 30
+  fifty       | "50%"     | 30
+  most        | "3/4"     | 45
+  two_thirds  | "4/6"     | 40
+  awkward     | "35%"     | 21
+  least       | "1/60"    | 1
+  nearly_all  | "59/60"   | 59
+}
+
 table Unit | minutes: Int {
   day      | day
   hour     | hour
@@ -103,7 +113,7 @@ data Voyage {
   stops: Triggers,
   loading_from: Few,
   loading_length: Slot,
-  excuses: List<(ShallowPhrase, Suffix)>,
+  exceptions: List<(ShallowPhrase, Suffix, Portion?)>,  // An excuse has no portion.
   spells: List<(Weather, Slot, Few)>,
   demurrage: Price,
   despatch: Price?,
@@ -111,20 +121,26 @@ data Voyage {
 
 fn Grid.minute(self, slot: Int) -> Int { @origin + slot * @step }
 
-fn Grid.time_of_day(self, slot: Int) -> Text {
-  "{(@minute(slot) % day / hour).zero_pad(2)}:{(@minute(slot) % hour).zero_pad(2)}"
+fn time_of_day(minute: Int) -> Text {
+  "{(minute % day / hour).zero_pad(2)}:{(minute % hour).zero_pad(2)}"
 }
 
-fn Grid.weekday(self, slot: Int) -> Text {
+fn weekday(minute: Int) -> Text {
   names = ["Friday", "Saturday", "Sunday", "Monday", "Tuesday", "Wednesday", "Thursday"]
-  names[@minute(slot) / day % 7]
+  names[minute / day % 7]
 }
 
-fn Grid.stamp(self, slot: Int) -> Text {
-  days = @minute(slot) / day
+fn stamp(minute: Int) -> Text {
+  days = minute / day
   (month, day_of_month) = if days < 31 { (10, days + 1) } else { (11, days - 30) }
-  "9999-{month}-{day_of_month.zero_pad(2)} {@time_of_day(slot)}"
+  "9999-{month}-{day_of_month.zero_pad(2)} {time_of_day(minute)}"
 }
+
+fn Grid.time_of_day(self, slot: Int) -> Text { time_of_day(@minute(slot)) }
+
+fn Grid.weekday(self, slot: Int) -> Text { weekday(@minute(slot)) }
+
+fn Grid.stamp(self, slot: Int) -> Text { stamp(@minute(slot)) }
 
 fn Grid.length(self, slots: Int) -> Text {
   minutes = slots * @step
@@ -214,8 +230,13 @@ fn Voyage.clauses(self) -> Text {
     clauses.add("\nclause C{at}: stop {@grid.written_trigger(stop)}")
   }
 
-  for at, (phrase, suffix) in @excuses {
-    clauses.add("\nclause {at}: excuse {@grid.written(phrase)} {suffix.text}")
+  for at, (phrase, suffix, portion) in @exceptions {
+    rule = match portion {
+      some(share) => "count {@grid.written(phrase)} at {share.text}"
+      none => "excuse {@grid.written(phrase)}"
+    }
+
+    clauses.add("\nclause {at}: {rule} {suffix.text}")
   }
 
   clauses
@@ -338,96 +359,133 @@ fn Voyage.winner(self, triggers: [Trigger], letter: Str, edit unused: List<Text>
   winner
 }
 
-data Line { from: Int, to: Int, verdict: Text, clauses: Text, total: Int }
+// What's said of a minute, and how many of its seconds count unless the allowance runs out.
+data Finding { verdict: Text, clauses: Text, share: Text = "-", seconds: Int = 0 }
 
-// Decides one slot, given how many have counted so far.
-fn Voyage.line(self, start: Winner, stop: Winner, slot: Int, used: Int) -> Line {
-  is_spent = used >= @allowed
-  idle = Line { from: slot, to: slot + 1, verdict: "stopped", clauses: stop.label, total: used }
-  if slot >= stop.slot { return idle }
+fn Voyage.finding(self, start: Winner, stop: Winner, slot: Int, is_spent: Bool) -> Finding {
+  if slot >= stop.slot { return Finding { verdict: "stopped", clauses: stop.label } }
   if slot < start.slot {
-    return Line { ..idle, verdict: "not started", clauses: start.label }
+    return Finding { verdict: "not started", clauses: start.label }
   }
 
-  var excusing = List<Text>(), lapsed = List<Text>()
-  for at, (phrase, suffix) in @excuses {
+  var applying = List<Text>(), lapsed = List<Text>()
+  var is_excused = false, share = "100%", seconds = 60
+  for at, (phrase, suffix, portion) in @exceptions {
     if not @holds(phrase, slot) or (suffix == :once_spent and not is_spent) { continue }
     if suffix == :until_spent and is_spent {
       lapsed.push("{at} (lapsed)")
+    } else if portion is some(given) {
+      applying.push("{at} ({given.text})")
+      if given.seconds < seconds {
+        share = given.text
+        seconds = given.seconds
+      }
     } else {
-      excusing.push("{at}")
+      applying.push("{at}")
+      is_excused = true
     }
   }
 
-  if not excusing.is_empty() {
-    return Line { ..idle, verdict: "excused", clauses: (excusing + lapsed).join("; ") }
+  if is_excused {
+    return Finding { verdict: "excused", clauses: (applying + lapsed).join("; ") }
   }
 
-  if not is_spent {
-    return Line { ..idle, verdict: "laytime", clauses: "A", total: used + 1 }
-  }
-
-  lapsed.insert(0, "D")
-  Line { ..idle, verdict: "demurrage", clauses: lapsed.join("; "), total: used + 1 }
+  applying.insert(0, if is_spent { "D" } else { "A" })
+  verdict = if is_spent { "demurrage" } else { "laytime" }
+  Finding { verdict, clauses: (applying + lapsed).join("; "), share, seconds }
 }
 
-fn Voyage.lines(self, start: Winner, stop: Winner) -> List<Line> {
+fn Voyage.allowed_seconds(self) -> Int { @allowed * @grid.step * 60 }
+
+// `from` and `to` are minutes, and `counted` and `total` are seconds.
+data Line { from: Int, to: Int, finding: Finding, counted: Int, total: Int }
+
+// Counts a minute at a time, since the allowance can run out anywhere in a slot.
+fn Voyage.lines(self, start: Winner, stop: Winner, edit remarks: List<Text>) -> List<Line> {
   var from = min(start.slot, stop.slot), to = stop.slot
   for row in @rows() {
     from = min(from, row.from)
     to = max(to, row.to)
   }
 
-  var lines = List<Line>()
+  var lines = List<Line>(), total = 0
   for slot in from..to {
-    var line = @line(start, stop, slot, lines.last()?.total else 0)
-    if lines.last() is some(last)
-        and last.verdict == line.verdict
-        and last.clauses == line.clauses {
-      line.from = last.from
-      _ = lines.pop()
-    }
+    var decided_as_spent: Bool? = none
+    for minute in @grid.minute(slot)..@grid.minute(slot + 1) {
+      left = @allowed_seconds() - total
+      is_spent = left <= 0
+      if decided_as_spent != is_spent {
+        decided_as_spent = is_spent
+        finding = @finding(start, stop, slot, is_spent)
+        if lines.last()?.finding != finding {
+          lines.push(Line { from: minute, to: minute, finding, counted: 0, total })
+        }
+      }
 
-    lines.push(line)
+      edit line = lines[lines.size - 1]
+      var seconds = line.finding.seconds
+      if 0 < left < seconds {
+        seconds = left
+        remarks.push(
+          "the allowance runs out in the minute from {stamp(minute)}, which counts only "
+            + @in_hours(left)
+        )
+      }
+
+      total += seconds
+      line.to += 1
+      line.counted += seconds
+      line.total = total
+    }
   }
 
   lines
 }
 
-fn Grid.shown(self, slot: Int) -> Text { "{@weekday(slot)[..3]} {@stamp(slot)}" }
+fn shown(minute: Int) -> Text { "{weekday(minute)[..3]} {stamp(minute)}" }
 
-fn Grid.in_hours(self, slots: Int) -> Text {
-  "{slots * @step / hour}:{(slots * @step % hour).zero_pad(2)}"
+fn Grid.shown(self, slot: Int) -> Text { shown(@minute(slot)) }
+
+fn Voyage.has_count_clause(self) -> Bool { @exceptions.any(exception => exception.2 is not none) }
+
+fn hours_and_minutes(minutes: Int) -> Text { "{minutes / hour}:{(minutes % hour).zero_pad(2)}" }
+
+fn Voyage.in_hours(self, seconds: Int) -> Text {
+  text = hours_and_minutes(seconds / 60)
+  if @has_count_clause() { "{text}:{(seconds % 60).zero_pad(2)}" } else { text }
 }
 
-fn Grid.in_full(self, slots: Int) -> Text {
-  minutes = slots * @step
-  (days, hours) = (minutes / day, minutes / hour % 24)
-  "{@in_hours(slots)} ({days}d {hours.zero_pad(2)}h {(minutes % hour).zero_pad(2)}m)"
+fn Voyage.in_full(self, seconds: Int) -> Text {
+  minutes = seconds / 60
+  var text = "{minutes / day}d {(minutes / hour % 24).zero_pad(2)}h {(minutes % hour).zero_pad(2)}m"
+  if @has_count_clause() { text.add(" {(seconds % 60).zero_pad(2)}s") }
+  "{@in_hours(seconds)} ({text})"
 }
 
-fn Grid.row(self, line: Line) -> Text {
-  length = @in_hours(line.to - line.from)
-  counted: Text = if line.verdict is "laytime" | "demurrage" {
-    "{length} {@in_hours(line.total)}"
+fn Voyage.row(self, line: Line) -> Text {
+  var text = "{shown(line.from)} {shown(line.to)} {hours_and_minutes(line.to - line.from)}"
+  if @has_count_clause() { text.add(" {line.finding.share}") }
+  counted: Text = if line.finding.verdict is "laytime" | "demurrage" {
+    "{@in_hours(line.counted)} {@in_hours(line.total)}"
   } else {
     "-"
   }
 
-  "{@shown(line.from)} {@shown(line.to)} {length} {counted} {line.verdict} {line.clauses}"
+  "{text} {counted} {line.finding.verdict} {line.finding.clauses}"
 }
 
-fn Grid.charge(self, slots: Int, price: Price, kind: Str) -> Text {
-  half_cents = 2 * slots * @step * Int(price.cents) / price.unit.minutes
-  "{price.money((half_cents + 1) / 2)} in {kind}, for {@in_hours(slots)} at "
+fn Voyage.charge(self, seconds: Int, price: Price, kind: Str) -> Text {
+  half_cents = 2 * seconds * Int(price.cents) / (price.unit.minutes * 60)
+  "{price.money((half_cents + 1) / 2)} in {kind}, for {@in_hours(seconds)} at "
     + "{price.money(price.cents)} per {price.unit.name}"
 }
 
 fn Voyage.owed(self, used: Int) -> Text {
-  if used > @allowed {
-    "The charterer owes {@grid.charge(used - @allowed, @demurrage, "demurrage")} (clause D)."
-  } else if used < @allowed and @despatch is some(price) {
-    "The owner owes {@grid.charge(@allowed - used, price, "despatch")} (clause E)."
+  allowed = @allowed_seconds()
+  if used > allowed {
+    "The charterer owes {@charge(used - allowed, @demurrage, "demurrage")} (clause D)."
+  } else if used < allowed and @despatch is some(price) {
+    "The owner owes {@charge(allowed - used, price, "despatch")} (clause E)."
   } else {
     "Nothing is owed."
   }
@@ -440,34 +498,45 @@ fn Voyage.expected(self) -> List<Text> {
   stop = @winner(@stops, "C", edit unused_stops)
     else return ["the clock never stops: {unused_stops.join("; ")}"]
 
-  lines = @lines(start, stop)
-  var text: List<Text> = ["From To Length Counted Total Verdict Clause"]
-  text.append(lines.map(line => @grid.row(line)))
-  text.append(["", "Clock starts {@grid.shown(start.slot)} {start.label}"])
-  if lines.first_where(line => line.verdict == "laytime" and line.total == @allowed) is some(last) {
-    text.push("Allowance spent {@grid.shown(last.to)}")
-  }
-
-  used = lines.last()?.total else 0
-  text.append([
-    "Clock stops {@grid.shown(stop.slot)} {stop.label}",
-    "Time allowed {@grid.in_full(@allowed)} A",
-    "Time counted {@grid.in_full(used)}",
-    "Time {if used > @allowed { "over" } else { "saved" }} {@grid.in_full((used - @allowed).abs())}",
-    "",
-  ])
-
   var remarks = unused_starts + unused_stops
   if stop.slot < start.slot {
     remarks.push("the clock stops before it's due to start, so no time counts")
   }
 
+  lines = @lines(start, stop, edit remarks)
+  allowed = @allowed_seconds()
+  share = if @has_count_clause() { " Share" } else { "" }
+  var text: List<Text> = ["From To Length{share} Counted Total Verdict Clause"]
+  text.append(lines.map(line => @row(line)))
+  text.append(["", "Clock starts {@grid.shown(start.slot)} {start.label}"])
+  spending = lines.first_where(line => line.finding.verdict == "laytime" and line.total == allowed)
+  if spending is some(last) { text.push("Allowance spent {shown(last.to)}") }
+
+  used = lines.last()?.total else 0
+  text.append([
+    "Clock stops {@grid.shown(stop.slot)} {stop.label}",
+    "Time allowed {@in_full(allowed)} A",
+    "Time counted {@in_full(used)}",
+    "Time {if used > allowed { "over" } else { "saved" }} {@in_full((used - allowed).abs())}",
+    "",
+  ])
+
   if not remarks.is_empty() { text.append(remarks.map(remark => "Note: {remark}.") + [""]) }
   text + [@owed(used)]
 }
 
+// Compares the voyage's statement with the model's, and again with each `count` made an excuse.
+fn Voyage.expect_as_modeled(self) {
+  expect @printed() == @expected()
+  if not @has_count_clause() { return }
+
+  var excused = copy self
+  for edit exception in excused.exceptions { exception.2 = none }
+  expect excused.printed() == excused.expected()
+}
+
 test "a statement matches the model's, whatever starts and stops the clock" (voyage: Voyage) {
-  expect voyage.printed() == voyage.expected()
+  voyage.expect_as_modeled()
 }
 
 // Generated clauses often stop the clock early. These leave more time for the excuses to act in.
@@ -478,5 +547,29 @@ test "a statement matches the model's, from notice to completion" (drawn: Voyage
     stops: [Trigger { when: :end_of(:loading) }],
   }
 
-  expect voyage.printed() == voyage.expected()
+  voyage.expect_as_modeled()
+}
+
+// Here the clock always runs well past a short allowance, with shares on either side of its end.
+test "a statement matches the model's, when the allowance runs out among shares" (
+  drawn: Voyage,
+  allowed: Few,
+  counts: List<(Slot, Few, Suffix, Portion)>,
+) {
+  var voyage = Voyage {
+    ..drawn,
+    allowed: allowed + 1,
+    starts: [Trigger { when: :at(0) }],
+    // The first of these never applies, so that there's another note.
+    stops: [
+      Trigger { when: :notice, only_if: (:notice, :dates(20, 0)) },
+      Trigger { when: :at(20) },
+    ],
+  }
+
+  for (from, more, suffix, portion) in counts {
+    voyage.exceptions.push((:dates(from % 5, more), suffix, portion))
+  }
+
+  voyage.expect_as_modeled()
 }
