@@ -220,44 +220,56 @@ bill, before they're printed. They cover each run that finishes without a crash.
 
 **From the clauses and the log to the clock.** src/meaning.stet says, a minute at a time, what each
 kind of condition and time means. It's proved that:
-- Each excuse covers just the minutes that its condition means, and each start or stop clause gives
-  just the time that it means. So `next` never skips a minute, or gives up on one that comes.
+- Each excuse or `count` clause covers just the minutes that its condition means, and each start or
+  stop clause gives just the time that it means. So `next` never skips a minute, or gives up on one
+  that comes.
 - The earliest start and the earliest stop that apply are used, and of those that tie, the first
   written. The clauses that are reported as not applying are just those that give no time.
 - The stretches span every logged row, the stop, and the start unless that's after the stop, and go
   no further.
 
-**From the clock to the stretches.** With those times and excuses, and the contract's allowance:
+**From the clock to the stretches.** With those times and clauses, and the contract's allowance:
 - Every minute of the call is in exactly one stretch, and no two stretches in a row have the same
-  verdict and the same answer from every excuse.
-- Each stretch's verdict, and each excuse's answer, is right for every minute in it. So a clause
-  that depends on the allowance switches at the very minute that it runs out.
-- The counted stretches add up to the total, which is the number of minutes in which the clock runs
-  and no excuse applies. So no minute is deducted twice.
+  verdict and the same answer from every excuse and `count` clause.
+- Each stretch's verdict and share, and each clause's answer, is right for every minute in it. So a
+  clause that depends on the allowance switches at the end of the very minute in which it runs out.
+- A minute on the clock counts once: not at all if an excuse applies, and otherwise at the lowest
+  share that applies, or in full if none does. The minute in which the allowance runs out counts
+  just what was left. Each stretch counts what its minutes do, and they add up to the total, to the
+  second.
+- A stretch counts its length at its share, unless the allowance cuts its last minute short. That's
+  found just when it happens, with the seconds that the minute counts.
 - The laytime stretches add up to the allowance, or to the total if that's less.
-- Repeating or reordering excuses doesn't change the total, and another excuse never raises it.
+- Repeating or reordering excuses and `count` clauses doesn't change the total. Another of either,
+  or a lower share, never raises it.
 
 **From the total to the bill.**
 - Demurrage is owed just when that total is over the allowance, and despatch just when it's under
-  and the contract has a despatch clause. Each is the exact pro rata amount at the contract's rate,
-  to the nearest cent.
+  and the contract has a despatch clause. Each is the exact pro rata amount for its seconds at the
+  contract's rate, to the nearest cent.
 - A bill is only refused if the clock never starts or never stops, if definitions go too deep, or if
   a rate is so high that 10,000 years of it would overflow.
 
 **What can't happen to either side.**
 - No minute counts before a clause has started the clock, after any has stopped it, or while the
   condition of an excuse with no `until` or `once` is met.
-- A minute on the clock that meets no excuse's condition always counts.
+- A minute on the clock that meets no excuse's condition always counts, at least in part.
+- No minute counts for more than the share of a `count` clause with no `until` or `once` whose
+  condition it meets.
+- Shares are never combined. A minute on the clock that isn't excused counts in full, or at the
+  share of one clause whose condition it meets, unless it's the one that ends the allowance.
 - Demurrage is never for more time than the clock ran beyond the allowance.
 
 **Only tested:**
 - Reading the two files. That includes turning dates, weekdays and lengths into minutes, working out
   an allowance from a cargo, grouping a phrase's words, and refusing a mistake with its line.
-- Printing. That includes naming the clauses behind each stretch, the running total, the summary,
-  the reasons in the notes, and the sentence that says what's owed.
+  Of reading a share, only the arithmetic is proved: a fraction gives seconds just if it's exactly
+  1 to 59 of them.
+- Printing. That includes naming the clauses behind each stretch, the share as it was written, the
+  running total, the summary, the notes, and the sentence that says what's owed.
 - The command itself, which passes the files along and sets the exit code.
 
 The tests compare every line of a statement with a slow model's, on generated contracts and logs.
-Those have every kind of condition and time, several starts and stops, despatch, and steps of a
-minute, an hour or six hours. Titles, cargo allowances, ranges of whole days and the limits on
-depth only have example tests.
+Those have every kind of condition and time, several starts and stops, seven shares, despatch, and
+steps of a minute, an hour or six hours. Titles, cargo allowances, ranges of whole days and the
+limits on depth only have example tests.

@@ -57,6 +57,34 @@ pub proof fn an_unexcused_minute_always_counts(contract: Contract, log: PortLog,
   }
 }
 
+// The charterer is never charged for more of a minute than a clause with no `until` or `once`
+// gives.
+pub proof fn no_minute_counts_above_a_share(contract: Contract, log: PortLog, minute: Int) {
+  spec facts = Facts { definitions: contract.definitions, log }
+  claim if apply(contract, log) returns outcome {
+    every clause in contract.exceptions {
+      if clause.rule.phase == :always and holds(facts, clause.rule.condition, minute) {
+        timesheet.seconds_in(outcome.terms, minute) <= share_given(clause.rule)
+      }
+    }
+  }
+}
+
+// The owner never loses by shares that are combined. A minute on the clock counts in full, or at
+// the share of one clause whose condition it meets, unless it's the one that ends the allowance.
+pub proof fn shares_are_never_combined(contract: Contract, log: PortLog, minute: Int) {
+  spec facts = Facts { definitions: contract.definitions, log }
+  claim if apply(contract, log) returns outcome and outcome.start.at <= minute < outcome.stop.at {
+    seconds = timesheet.seconds_in(outcome.terms, minute)
+    used = timesheet.used_before(outcome.terms, minute)
+    seconds == 60
+      or (seconds > 0 and used + seconds == 60 * contract.allowance.rule)
+      or any clause in contract.exceptions {
+        holds(facts, clause.rule.condition, minute) and seconds == share_given(clause.rule)
+      }
+  }
+}
+
 // Demurrage is never for more time than the clock ran beyond the allowance.
 pub proof fn a_quick_ship_never_pays(contract: Contract, log: PortLog) {
   claim if apply(contract, log) returns outcome and outcome.bill is :demurrage(charge) {

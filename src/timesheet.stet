@@ -66,6 +66,9 @@ fn Terms.ruling_at(self, minute: Minute, used: Seconds) -> Ruling {
 
   var share: Share = if is_running { seconds_per_minute } else { 0 }
   for at, reduction in @reductions {
+    invariant share
+      == if is_running { lowest_share(self, @reductions[..at], minute, used) } else { 0 }
+
     if answers[at] == :applies { share = min(share, reduction.share) }
   }
 
@@ -243,6 +246,10 @@ pub spec fn used_before(terms: Terms, minute: Int) -> Int {
   used = used_before(terms, minute - 1)
   after = used + share_of(terms, minute - 1, used)
   if used < terms.allowance { min(after, terms.allowance) } else { after }
+}
+
+pub spec fn seconds_in(terms: Terms, minute: Int) -> Int {
+  used_before(terms, minute + 1) - used_before(terms, minute)
 }
 
 spec fn is_right(terms: Terms, ruling: Ruling, minute: Int, used: Int) -> Bool {

@@ -29,6 +29,34 @@ pub proof fn never_more_than_the_clock_ran(terms: Terms, minute: Int) {
   if minute > terms.call.from { never_more_than_the_clock_ran(terms, minute - 1) }
 }
 
+// A stretch counts its length at its share. If it counts less, that's all in its last minute, which
+// ends the allowance, and `cut_short_to` tells what that minute counts.
+pub proof fn no_second_is_lost_unreported(terms: Terms, stretch: Stretch) {
+  require count(terms).stretches.has(stretch)
+
+  spec last = stretch.span.to - 1
+  claim stretch.cut_short_to() returns _
+  claim match stretch.cut_short_to() {
+    none => stretch.counted == stretch.span.length() * stretch.ruling.share
+    some(seconds) => 0 < seconds < stretch.ruling.share
+      and seconds == seconds_in(terms, last)
+      and stretch.counted == (stretch.span.length() - 1) * stretch.ruling.share + seconds
+      and used_before(terms, last + 1) == terms.allowance
+  }
+
+  counts_at_its_share(terms, stretch, stretch.span.to - 1)
+}
+
+proof fn counts_at_its_share(terms: Terms, stretch: Stretch, minute: Int) {
+  require terms.call.from <= stretch.span.from <= minute < stretch.span.to
+  require is_right_throughout(terms, stretch)
+  claim used_before(terms, minute)
+    == used_before(terms, stretch.span.from) + (minute - stretch.span.from) * stretch.ruling.share
+  decreases minute - stretch.span.from
+
+  if minute > stretch.span.from { counts_at_its_share(terms, stretch, minute - 1) }
+}
+
 // The second terms differ only in their reductions. They have all of the first's, in any order, at
 // the same share or a lower one.
 pub spec fn reduces_as_much(first: Terms, second: Terms) -> Bool {
