@@ -31,3 +31,23 @@ awk 'BEGIN {
 # days, so the overrun is 3,653 - 15.5 - 100 days.
 grep -q '^Allowance spent  Mon 2027-04-26 12:00$' out
 tail -n 1 out | grep -qF 'The charterer owes USD 5,094,000.00 in demurrage, for 84900:00'
+
+# At a third, that January counts 15.5 + 15.5 / 3 days, and the other nine have 15.5 days each at
+# 59/60. The overrun is 3,653 days, less 15.5 * 2/3, less 139.5 / 60, less 100.
+sed 's|excuse rain|count rain at 1/3|' contract > in-part
+echo 'clause 6: count rain at 59/60' >> in-part
+"$PROGRAM" in-part log.csv > out
+grep -q '^Allowance spent  Wed 2027-04-21 08:00$' out
+tail -n 1 out | grep -qF 'The charterer owes USD 5,098,092.00 in demurrage, for 84968:12:00'
+
+# The whole calendar, at a second a minute.
+cat > longest <<'END'
+clause 1: allow 1 minute
+clause 2: start at 0000-01-01 00:00
+clause 3: stop at 9999-12-31 23:59
+clause 4: count 0000-01-01 00:00 to 9999-12-31 23:59 at 1/60
+clause 5: demurrage USD 60 per minute
+END
+echo 'event,from,to' > empty.csv
+"$PROGRAM" longest empty.csv > out
+tail -n 1 out | grep -qF 'The charterer owes USD 5,259,491,939.00 in demurrage, for 1460969:58:59'
