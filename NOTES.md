@@ -37,7 +37,8 @@ None.
   allowance or the demurrage clause first.
 - Of equal lowest shares, the `Share` column has the first written. A share is printed as it's
   written, but without any space around its `/` or before its `%`.
-- A share's numbers have no decimal point, so `50.0%` is refused.
+- A share's numbers are read like any other, with commas and the same limit on size, but have no
+  decimal point. So `50.0%` is refused.
 - A minute that the allowance cuts short stays in its stretch, under that stretch's share. Its note
   follows any others.
 - A spell is measured whole, including any part before the clock starts or after it stops.
