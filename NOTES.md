@@ -1,7 +1,12 @@
 # Notes
 
 ## Open questions about the spec
-None.
+- Whose deduction is a minute in which several clauses apply? The ticket for `--deductions` has each
+  clause take off every minute in which it applies, and has the total add up the lines. Where clauses
+  overlap, that would deduct a minute twice, which SPEC.md and rule 2 forbid. So for now the minute
+  goes to one clause, as under "Other rules". The total is then the time that really came off, but
+  reordering two overlapping excuses moves time from one's line to the other's. Would the owner
+  rather show each clause's full time, with a line that takes the overlap back out?
 
 ## Rules that must always hold
 1. Every minute of the port call is in exactly one stretch of the statement.
@@ -19,6 +24,9 @@ None.
    and never skipped on the way to a bill.
 8. A contract with no `count` clause gets a statement with no shares and no seconds, and may use
    `count` as a name, as any contract may.
+9. No second is deducted twice. `Total deducted` adds up the lines above it, and with the time counted
+   and what the allowance cuts from its last minute, it makes up the time that the clock ran.
+10. `--deductions` only adds its table. It changes no stretch, summary, note, amount or refusal.
 
 ## Other rules
 - The allowance is spent when it's met. Rain that begins just as the last allowed minute ends isn't
@@ -41,6 +49,9 @@ None.
   decimal point. So `50.0%` is refused.
 - A minute that the allowance cuts short stays in its stretch, under that stretch's share. Its note
   follows any others.
+- What comes off a minute is the deduction of just one clause: the one with the lowest share that
+  applies, where an excuse is lower than any, and of those that tie, the first written.
+- In a minute that the allowance cuts short, a `count` clause takes off what it does in any other.
 - A spell is measured whole, including any part before the clock starts or after it stops.
 - A daily or weekly range that ends where it begins, such as `08:00 to 08:00`, is the whole cycle.
   `Monday to Monday` includes its last day, and so is just Monday.
