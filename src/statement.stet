@@ -5,6 +5,7 @@ import ./apply { Outcome }
 import ./bill { Charge, Money, Rate }
 import ./calendar { Minute, Seconds, format_hours, format_with_weekday, seconds_per_minute }
 import ./contract { Clause, Contract, Exception, Heading }
+import ./deductions
 import ./timesheet { Answer, Ruling, Verdict }
 
 // Without a `count` clause, all that's counted is whole minutes.
@@ -82,12 +83,9 @@ fn clauses_behind(ruling: Ruling, contract: Contract, outcome: Outcome) -> Text 
 fn share_text(ruling: Ruling, contract: Contract) -> Text {
   if ruling.share == 0 { return "-" }
   if ruling.share == seconds_per_minute { return "100%" }
-  for at, clause in contract.exceptions {
-    share = clause.rule.share else continue
-    if ruling.answers[at] == :applies and share.seconds == ruling.share { return share.text }
-  }
-
-  panic("a minute only counts in part under a count clause")
+  at = deductions.deciding_clause(contract.exceptions, ruling)
+    else panic("a minute only counts in part under a count clause")
+  contract.exceptions[at].rule.share?.text else panic("an excuse leaves no part of a minute")
 }
 
 fn stretch_table(contract: Contract, outcome: Outcome, detail: Detail) -> Text {
