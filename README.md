@@ -214,6 +214,30 @@ The charterer owes USD 3,418.75 in demurrage, for 4:33:30 at USD 18,000.00 per d
 - The statement has the `Share` column, and shows seconds, if the contract has any `count` clause,
   even one that never applies.
 
+## What each clause took off
+`--deductions`, before or after the two files, adds a table between the summary and any notes. The
+rest of the statement stays the same.
+
+    tmp/main --deductions examples/rain.clauses examples/rain.csv
+
+That prints the first statement above, with this table:
+
+```
+Clause          Deducted
+8 Weather           3:00
+9 Breakdown         3:30
+Total deducted      6:30
+```
+
+- Every excuse and `count` clause has a line, in the contract's order, even if it took nothing off.
+- An excuse takes off whole minutes, and a `count` clause the part that doesn't count, so an hour at
+  `3/4` takes off `0:15:00`. Nothing comes off before the clock starts, after it stops, or under a
+  clause that has lapsed.
+- No time is deducted twice. Where several clauses apply, it goes to the one with the lowest share,
+  and an excuse is lower than any. Of those that tie, it goes to the first written. Here the hour
+  from 17:00 on Monday had both rain and a breakdown, and is on clause 8's line alone.
+- What the allowance cuts from its last minute is no clause's deduction, and stays in its note.
+
 ## What's proved, and what's tested
 The proofs begin with a contract and a log that have been read, and end with the stretches and the
 bill, before they're printed. They cover each run that finishes without a crash.

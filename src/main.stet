@@ -1,4 +1,4 @@
-// laytime CONTRACT LOG
+// laytime [--deductions] CONTRACT LOG
 //
 // This is the only module that reads or prints. The rest take text and return values.
 import cli
@@ -14,6 +14,7 @@ import ./statement
 data Options {
   contract: cli.File,  // the contract's clauses
   log: cli.File,       // the port log, as CSV with the columns event, from and to
+  deductions: Bool,    // add a table of the time that each excuse and count clause took off
 }
 
 Options is cli.Cli { contract as "CONTRACT", log as "LOG" }
@@ -39,7 +40,7 @@ fn run(options: Options) {
   log = port_log.parse(log_text, contract.events) catch e { fail located(e, log_file) }
   outcome = apply.apply(contract, log) catch e { fail located(e, contract_file) }
 
-  output = statement.as_text(contract, outcome)
+  output = statement.as_text(contract, outcome, with_deductions: options.deductions)
   io.with_stdout(printer => printer(output)) catch e {
     fail Failure.write_failed("the statement is incomplete: {e.text()}")
   }

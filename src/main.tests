@@ -4,6 +4,7 @@ import server/scenarios { CommandResult, run_command, start_command, write_file 
 const rain_clauses: [u8] = embed "../examples/rain.clauses"
 const rain_log: [u8] = embed "../examples/rain.csv"
 const rain_statement: [u8] = embed "../examples/rain.txt"
+const rain_deductions: [u8] = embed "../examples/rain-deductions.txt"
 const new_year_clauses: [u8] = embed "../examples/new-year.clauses"
 const new_year_log: [u8] = embed "../examples/new-year.csv"
 const new_year_statement: [u8] = embed "../examples/new-year.txt"
@@ -22,6 +23,14 @@ fn with_files(contract: [u8], log: [u8], scene: fn()) {
 test "the first example's statement" with scenarios {
   with_files(rain_clauses, rain_log, () => {
     expect run_command("contract log") == CommandResult { stdout: rain_statement.utf8_lossy() }
+  })
+}
+
+test "the first example's deductions, wherever the option is" with scenarios {
+  command =
+    each("--deductions contract log", "contract --deductions log", "contract log --deductions")
+  with_files(rain_clauses, rain_log, () => {
+    expect run_command(command) == CommandResult { stdout: rain_deductions.utf8_lossy() }
   })
 }
 
@@ -97,6 +106,16 @@ test "a title can't send control characters to the terminal" with scenarios {
   })
 }
 
+test "nor can a title that's only shown among the deductions" with scenarios {
+  contract = mixed_rates + "\nclause 6 \"\u{1b}[8m\": excuse Sunday"
+  log = "event,from,to\nnotice,2027-03-01 08:00,\nloading,2027-03-01 09:00,2027-03-01 10:00\n"
+  with_files(contract, log, () => {
+    expect run_command("--deductions contract log").stdout
+      .lines()
+      .has("6 \u{fffd}[8m              0:00")
+  })
+}
+
 test "a ship that finishes within its notice time gets a note" with scenarios {
   log = "event,from,to\nnotice,2027-03-01 02:00,\nloading,2027-03-01 03:00,2027-03-01 07:00\n"
   with_files(rain_clauses, log, () => {
@@ -136,6 +155,22 @@ test "a bill that can't be worked out is blamed on the contract" with scenarios 
 
     expect run_command("contract log")
       == CommandResult { exit_code: 1, stderr: "laytime: contract: the amount owed is too large\n" }
+  })
+}
+
+test "asking for deductions changes no refusal" with scenarios {
+  (contract, log, exit_code) = each(
+    ("clause 1: allow 3 weeks", "log", 1),
+    (mixed_rates, "contract", 1),
+    (mixed_rates, "log", 1),
+    (mixed_rates, "missing", 2),
+    (mixed_rates, "", 2),
+  )
+
+  with_files(contract, "event,from,to\n", () => {
+    refusal = run_command("contract {log}")
+    expect refusal.exit_code == exit_code
+    expect run_command("--deductions contract {log}") == refusal
   })
 }
 

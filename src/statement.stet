@@ -148,6 +148,17 @@ fn summary(contract: Contract, outcome: Outcome, detail: Detail) -> Text {
   unicode.format_table(rows, [])
 }
 
+fn deduction_table(contract: Contract, outcome: Outcome, detail: Detail) -> Text {
+  deducted = deductions.by_clause(contract.exceptions, outcome.sheet.stretches)
+  var rows: List<List<Text>> = [["Clause", "Deducted"]]
+  for at, clause in contract.exceptions {
+    rows.push([cite_with_share(clause), detail.in_hours(deducted[at])])
+  }
+
+  rows.push(["Total deducted", detail.in_hours(deducted.sum())])
+  unicode.format_table(rows, [:left, :right])
+}
+
 fn format_money(amount: Money, rate: Rate) -> Text {
   "{rate.currency} {amount.text().with_commas()}"
 }
@@ -196,12 +207,13 @@ fn notes(outcome: Outcome) -> Text? {
   remarks.map(remark => "Note: {remark}.\n").join("")
 }
 
-pub fn as_text(contract: Contract, outcome: Outcome) -> Text {
+pub fn as_text(contract: Contract, outcome: Outcome, with_deductions: Bool = false) -> Text {
   detail = detail_for(contract)
   var sections = List<Text>()
   if contract.title is some(title) { sections.push("{printf.replace_control_chars(title)}\n") }
   sections.push(stretch_table(contract, outcome, detail))
   sections.push(summary(contract, outcome, detail))
+  if with_deductions { sections.push(deduction_table(contract, outcome, detail)) }
   if notes(outcome) is some(text) { sections.push(text) }
   sections.push("{what_is_owed(contract, outcome, detail)}\n")
   sections.join("\n")

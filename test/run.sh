@@ -24,6 +24,9 @@ for contract in "$examples"/*.clauses; do
   diff "${contract%.clauses}.txt" out
 done
 
+expect_exit 0 "$PROGRAM" --deductions "$examples/rain.clauses" "$examples/rain.csv"
+diff "$examples/rain-deductions.txt" out
+
 printf 'event,from,to\n' > empty.csv
 expect_exit 1 "$PROGRAM" "$examples/rain.clauses" empty.csv
 expect_text err 'the clock never starts'
@@ -38,3 +41,4 @@ fi
 
 expect_exit 0 "$PROGRAM" --help
 expect_text out usage
+expect_text out --deductions
