@@ -266,11 +266,11 @@ fn Voyage.log(self) -> Text {
 }
 
 // Returns the statement's lines, with one space between their words, or why there's no statement.
-fn Voyage.printed(self) -> List<Text> {
+fn Voyage.printed(self, with_deductions: Bool) -> List<Text> {
   contract = parser.parse(@clauses())
   log = port_log.parse(@log(), contract.events)
   outcome = apply.apply(contract, log) catch mistake { return [mistake.message] }
-  as_text(contract, outcome).lines().map(line => line.words().list().join(" "))
+  as_text(contract, outcome, with_deductions).lines().map(line => line.words().list().join(" "))
 }
 
 // A range may wrap around its cycle, and one that ends where it begins is the whole of it.
@@ -359,8 +359,15 @@ fn Voyage.winner(self, triggers: [Trigger], letter: Str, edit unused: List<Text>
   winner
 }
 
-// What's said of a minute, and how many of its seconds count unless the allowance runs out.
-data Finding { verdict: Text, clauses: Text, share: Text = "-", seconds: Int = 0 }
+// What's said of a minute, and how many of its seconds count unless the allowance runs out. The
+// rest of its seconds are the deduction of the exception at `taken_by`.
+data Finding {
+  verdict: Text,
+  clauses: Text,
+  share: Text = "-",
+  seconds: Int = 0,
+  taken_by: Int? = none,
+}
 
 fn Voyage.finding(self, start: Winner, stop: Winner, slot: Int, is_spent: Bool) -> Finding {
   if slot >= stop.slot { return Finding { verdict: "stopped", clauses: stop.label } }
@@ -369,7 +376,7 @@ fn Voyage.finding(self, start: Winner, stop: Winner, slot: Int, is_spent: Bool) 
   }
 
   var applying = List<Text>(), lapsed = List<Text>()
-  var is_excused = false, share = "100%", seconds = 60
+  var is_excused = false, share = "100%", seconds = 60, taken_by: Int? = none
   for at, (phrase, suffix, portion) in @exceptions {
     if not @holds(phrase, slot) or (suffix == :once_spent and not is_spent) { continue }
     if suffix == :until_spent and is_spent {
@@ -379,20 +386,22 @@ fn Voyage.finding(self, start: Winner, stop: Winner, slot: Int, is_spent: Bool) 
       if given.seconds < seconds {
         share = given.text
         seconds = given.seconds
+        if not is_excused { taken_by = at }
       }
     } else {
       applying.push("{at}")
+      if not is_excused { taken_by = at }
       is_excused = true
     }
   }
 
   if is_excused {
-    return Finding { verdict: "excused", clauses: (applying + lapsed).join("; ") }
+    return Finding { verdict: "excused", clauses: (applying + lapsed).join("; "), taken_by }
   }
 
   applying.insert(0, if is_spent { "D" } else { "A" })
   verdict = if is_spent { "demurrage" } else { "laytime" }
-  Finding { verdict, clauses: (applying + lapsed).join("; "), share, seconds }
+  Finding { verdict, clauses: (applying + lapsed).join("; "), share, seconds, taken_by }
 }
 
 fn Voyage.allowed_seconds(self) -> Int { @allowed * @grid.step * 60 }
@@ -474,6 +483,22 @@ fn Voyage.row(self, line: Line) -> Text {
   "{text} {counted} {line.finding.verdict} {line.finding.clauses}"
 }
 
+fn Voyage.deductions(self, lines: [Line]) -> List<Text> {
+  var text: List<Text> = ["Clause Deducted"], total = 0
+  for at, (_, _, portion) in @exceptions {
+    var seconds = 0
+    for line in lines.filter(line => line.finding.taken_by == at) {
+      for _ in line.from..line.to { seconds += 60 - line.finding.seconds }
+    }
+
+    cited = if portion is some(share) { "{at} ({share.text})" } else { "{at}" }
+    text.push("{cited} {@in_hours(seconds)}")
+    total += seconds
+  }
+
+  text + ["Total deducted {@in_hours(total)}"]
+}
+
 fn Voyage.charge(self, seconds: Int, price: Price, kind: Str) -> Text {
   half_cents = 2 * seconds * Int(price.cents) / (price.unit.minutes * 60)
   "{price.money((half_cents + 1) / 2)} in {kind}, for {@in_hours(seconds)} at "
@@ -491,7 +516,7 @@ fn Voyage.owed(self, used: Int) -> Text {
   }
 }
 
-fn Voyage.expected(self) -> List<Text> {
+fn Voyage.expected(self, with_deductions: Bool) -> List<Text> {
   var unused_starts = List<Text>(), unused_stops = List<Text>()
   start = @winner(@starts, "B", edit unused_starts)
     else return ["the clock never starts: {unused_starts.join("; ")}"]
@@ -521,18 +546,25 @@ fn Voyage.expected(self) -> List<Text> {
     "",
   ])
 
+  if with_deductions { text.append(@deductions(lines) + [""]) }
   if not remarks.is_empty() { text.append(remarks.map(remark => "Note: {remark}.") + [""]) }
   text + [@owed(used)]
 }
 
-// Compares the voyage's statement with the model's, and again with each `count` made an excuse.
+fn Voyage.expect_both_statements(self) {
+  for with_deductions in [false, true] {
+    expect @printed(with_deductions) == @expected(with_deductions)
+  }
+}
+
+// Compares the voyage's statements with the model's, and again with each `count` made an excuse.
 fn Voyage.expect_as_modeled(self) {
-  expect @printed() == @expected()
+  @expect_both_statements()
   if not @has_count_clause() { return }
 
   var excused = copy self
   for edit exception in excused.exceptions { exception.2 = none }
-  expect excused.printed() == excused.expected()
+  excused.expect_both_statements()
 }
 
 test "a statement matches the model's, whatever starts and stops the clock" (voyage: Voyage) {
