@@ -239,8 +239,8 @@ Total deducted      6:30
 - What the allowance cuts from its last minute is no clause's deduction, and stays in its note.
 
 ## What's proved, and what's tested
-The proofs begin with a contract and a log that have been read, and end with the stretches and the
-bill, before they're printed. They cover each run that finishes without a crash.
+The proofs begin with a contract and a log that have been read, and end with the stretches, the
+deductions and the bill, before they're printed. They cover each run that finishes without a crash.
 
 **From the clauses and the log to the clock.** src/meaning.stet says, a minute at a time, what each
 kind of condition and time means. It's proved that:
@@ -267,6 +267,12 @@ kind of condition and time means. It's proved that:
 - Repeating or reordering excuses and `count` clauses doesn't change the total. Another of either,
   or a lower share, never raises it.
 
+**From the stretches to the deductions.**
+- Each clause's deduction is the part that its share leaves out of the minutes in which it applies
+  with the lowest share, and is the first written of any that tie.
+- No second is deducted twice, or lost. The deductions, the time counted and what the allowance cuts
+  from its last minute add up to just the time that the clock ran.
+
 **From the total to the bill.**
 - Demurrage is owed just when that total is over the allowance, and despatch just when it's under
   and the contract has a despatch clause. Each is the exact pro rata amount for its seconds at the
@@ -290,10 +296,12 @@ kind of condition and time means. It's proved that:
   Of reading a share, only the arithmetic is proved: a fraction gives seconds just if it's exactly
   1 to 59 of them.
 - Printing. That includes naming the clauses behind each stretch, the share as it was written, the
-  running total, the summary, the notes, and the sentence that says what's owed.
-- The command itself, which passes the files along and sets the exit code.
+  running total, the summary, the table of deductions with its total, the notes, and the sentence
+  that says what's owed.
+- The command itself, which passes the files along and sets the exit code. So it's only tested that
+  `--deductions` changes nothing but its table.
 
-The tests compare every line of a statement with a slow model's, on generated contracts and logs.
-Those have every kind of condition and time, several starts and stops, seven shares, despatch, and
-steps of a minute, an hour or six hours. Titles, cargo allowances, ranges of whole days and the
-limits on depth only have example tests.
+The tests compare every line of a statement, with and without its deductions, with a slow model's,
+on generated contracts and logs. Those have every kind of condition and time, several starts and
+stops, seven shares, despatch, and steps of a minute, an hour or six hours. Titles, cargo
+allowances, ranges of whole days and the limits on depth only have example tests.

@@ -202,7 +202,7 @@ spec fn answer_of(terms: Terms, reduction: Reduction, minute: Int, used: Int) ->
   }
 }
 
-spec fn applies(terms: Terms, reduction: Reduction, minute: Int, used: Int) -> Bool {
+pub spec fn applies(terms: Terms, reduction: Reduction, minute: Int, used: Int) -> Bool {
   answer_of(terms, reduction, minute, used) == :applies
 }
 
