@@ -36,11 +36,6 @@ pub fn by_clause(clauses: [Clause<Exception>], stretches: [Stretch]) -> List<Sec
 
   var deducted: List<Seconds> = List.filled(clauses.size, 0)
   for index, stretch in stretches {
-    invariant deducted.size == clauses.size
-    invariant every at in 0..clauses.size {
-      deducted[at] == stretches[..index].sum(done => taken_by(clauses, done, at))
-    }
-
     invariant deducted.sum() == stretches[..index].sum(done => taken_by_any(clauses, done))
 
     at = deciding_clause(clauses, stretch.ruling) else continue

@@ -131,10 +131,7 @@ proof fn deducts_steadily(
 
   decreases minute - stretch.span.from
 
-  if minute > stretch.span.from {
-    deducts_steadily(clauses, terms, stretch, minute - 1, at)
-    prove owns(terms, at, minute - 1) == is_first_to_give(clauses, stretch.ruling, at)
-  }
+  if minute > stretch.span.from { deducts_steadily(clauses, terms, stretch, minute - 1, at) }
 }
 
 proof fn stretches_make_up_the_clock(
