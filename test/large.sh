@@ -31,6 +31,8 @@ awk 'BEGIN {
 # days, so the overrun is 3,653 - 15.5 - 100 days.
 grep -q '^Allowance spent  Mon 2027-04-26 12:00$' out
 tail -n 1 out | grep -qF 'The charterer owes USD 5,094,000.00 in demurrage, for 84900:00'
+"$PROGRAM" --deductions contract log.csv > out
+grep -q '^Total deducted    372:00$' out
 
 # At a third, that January counts 15.5 + 15.5 / 3 days, and the other nine have 15.5 days each at
 # 59/60. The overrun is 3,653 days, less 15.5 * 2/3, less 139.5 / 60, less 100.
@@ -39,6 +41,12 @@ echo 'clause 6: count rain at 59/60' >> in-part
 "$PROGRAM" in-part log.csv > out
 grep -q '^Allowance spent  Wed 2027-04-21 08:00$' out
 tail -n 1 out | grep -qF 'The charterer owes USD 5,098,092.00 in demurrage, for 84968:12:00'
+
+# Both clauses apply in that first January, and only the lower share takes anything off.
+"$PROGRAM" --deductions in-part log.csv > out
+grep -q '^4 (1/3)         248:00:00$' out
+grep -q '^6 (59/60)        55:48:00$' out
+grep -q '^Total deducted  303:48:00$' out
 
 # The whole calendar, at a second a minute.
 cat > longest <<'END'
@@ -51,3 +59,11 @@ END
 echo 'event,from,to' > empty.csv
 "$PROGRAM" longest empty.csv > out
 tail -n 1 out | grep -qF 'The charterer owes USD 5,259,491,939.00 in demurrage, for 1460969:58:59'
+"$PROGRAM" --deductions longest empty.csv > out
+grep -q '^Total deducted  86197229:59:01$' out
+
+# With two excuses as well, the calendar still comes off just once.
+echo 'clause 6: excuse 0000-01-01 00:00 to 9999-12-31 23:59' >> longest
+echo 'clause 7: excuse 0000-01-01 00:00 to 9999-12-31 23:59' >> longest
+"$PROGRAM" --deductions longest empty.csv > out
+grep -q '^Total deducted  87658199:59:00$' out
