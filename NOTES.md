@@ -2,11 +2,11 @@
 
 ## Open questions about the spec
 - Whose deduction is a minute in which several clauses apply? The ticket for `--deductions` has each
-  clause take off every minute in which it applies, and has the total add up the lines. Where clauses
-  overlap, that would deduct a minute twice, which SPEC.md and rule 2 forbid. So for now the minute
-  goes to one clause, as under "Other rules". The total is then the time that really came off, but
-  reordering two overlapping excuses moves time from one's line to the other's. Would the owner
-  rather show each clause's full time, with a line that takes the overlap back out?
+  clause take off every minute in which it applies, and has the total add up the lines. Where
+  clauses overlap, that would deduct a minute twice, which SPEC.md and rule 2 forbid. So for now the
+  minute goes to one clause, as under "Other rules". The total is then the time that really came
+  off, but reordering two overlapping excuses moves time from one's line to the other's. Would the
+  owner rather show each clause's full time, with a line that takes the overlap back out?
 
 ## Rules that must always hold
 1. Every minute of the port call is in exactly one stretch of the statement.
@@ -24,8 +24,9 @@
    and never skipped on the way to a bill.
 8. A contract with no `count` clause gets a statement with no shares and no seconds, and may use
    `count` as a name, as any contract may.
-9. No second is deducted twice. `Total deducted` adds up the lines above it, and with the time counted
-   and what the allowance cuts from its last minute, it makes up the time that the clock ran.
+9. No second is deducted twice. `Total deducted` adds up the lines above it, and with the time
+   counted and what the allowance cuts from its last minute, it makes up the time that the clock
+   ran.
 10. `--deductions` only adds its table. It changes no stretch, summary, note, amount or refusal.
 
 ## Other rules
