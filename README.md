@@ -240,7 +240,8 @@ Total deducted      6:30
 
 ## What's proved, and what's tested
 The proofs begin with a contract and a log that have been read, and end with the stretches, the
-deductions and the bill, before they're printed. They cover each run that finishes without a crash.
+deductions and the bill, before they're printed. So they don't show that the files were read as you
+meant them. Nor is it proved that a run never crashes, or that it's quick.
 
 **From the clauses and the log to the clock.** src/meaning.stet says, a minute at a time, what each
 kind of condition and time means. It's proved that:
@@ -253,51 +254,52 @@ kind of condition and time means. It's proved that:
   no further.
 
 **From the clock to the stretches.** With those times and clauses, and the contract's allowance:
-- Every minute of the call is in exactly one stretch, and no two stretches in a row have the same
-  verdict and the same answer from every excuse and `count` clause.
-- Each stretch's verdict and share, and each clause's answer, is right for every minute in it. So a
-  clause that depends on the allowance switches at the end of the very minute in which it runs out.
+- Every minute of the call is in exactly one stretch.
+- A stretch's verdict, its share, and which clauses apply or have lapsed are right for every minute
+  in it, and time is only split where one of those changes. So a clause that depends on the
+  allowance switches at the end of the very minute in which it runs out.
 - A minute on the clock counts once: not at all if an excuse applies, and otherwise at the lowest
   share that applies, or in full if none does. The minute in which the allowance runs out counts
-  just what was left. Each stretch counts what its minutes do, and they add up to the total, to the
-  second.
-- A stretch counts its length at its share, unless the allowance cuts its last minute short. That's
-  found just when it happens, with the seconds that the minute counts.
+  just what was left.
+- A stretch counts its length at its share, unless the allowance cuts its last minute short. Such a
+  minute is always found, with the seconds that it counts, and no other is taken for one.
+- The stretches add up to the total, to the second.
 - The laytime stretches add up to the allowance, or to the total if that's less.
 - Repeating or reordering excuses and `count` clauses doesn't change the total. Another of either,
   or a lower share, never raises it.
 
 **From the stretches to the deductions.**
-- Each clause's deduction is the part that its share leaves out of the minutes in which it applies
-  with the lowest share, and is the first written of any that tie.
+- What comes off a minute goes to one clause: the one with the lowest share that applies, and of
+  those that tie, the first written. An excuse takes off the whole minute, and a `count` clause the
+  part that its share leaves out. A clause's deduction is the sum of those.
 - No second is deducted twice, or lost. The deductions, the time counted and what the allowance cuts
   from its last minute add up to just the time that the clock ran.
 
 **From the total to the bill.**
-- Demurrage is owed just when that total is over the allowance, and despatch just when it's under
-  and the contract has a despatch clause. Each is the exact pro rata amount for its seconds at the
-  contract's rate, to the nearest cent.
-- A bill is only refused if the clock never starts or never stops, if definitions go too deep, or if
-  a rate is so high that 10,000 years of it would overflow.
+- Demurrage is owed just when the time counted is over the allowance, and despatch just when it's
+  under and the contract has a despatch clause. Each is the exact pro rata amount for its seconds at
+  the contract's rate, to the nearest cent.
+- Once both files are read, a bill is only refused if the clock never starts or never stops, if
+  definitions are nested too deeply, or if a rate is so high that 10,000 years of it would be too
+  large an amount to hold.
 
 **What can't happen to either side.**
-- No minute counts before a clause has started the clock, after any has stopped it, or while the
-  condition of an excuse with no `until` or `once` is met.
+- No minute counts before a clause has started the clock, or after any has stopped it.
+- No minute counts if an excuse covers it, or counts for more than the share of a `count` clause
+  that covers it. This is for clauses with no `until` or `once`.
 - A minute on the clock that meets no excuse's condition always counts, at least in part.
-- No minute counts for more than the share of a `count` clause with no `until` or `once` whose
-  condition it meets.
 - Shares are never combined. A minute on the clock that isn't excused counts in full, or at the
   share of one clause whose condition it meets, unless it's the one that ends the allowance.
 - Demurrage is never for more time than the clock ran beyond the allowance.
 
 **Only tested:**
-- Reading the two files. That includes turning dates, weekdays and lengths into minutes, working out
-  an allowance from a cargo, grouping a phrase's words, and refusing a mistake with its line.
-  Of reading a share, only the arithmetic is proved: a fraction gives seconds just if it's exactly
-  1 to 59 of them.
+- Reading the two files. That includes finding every row of the log, reading rates and shares,
+  turning dates, weekdays and lengths into minutes, working out an allowance from a cargo, grouping
+  a phrase's words, and refusing a mistake with its line. One step is proved: once a share's numbers
+  are read, they make exactly 1 to 59 seconds of a minute, with no rounding, or are refused.
 - Printing. That includes naming the clauses behind each stretch, the share as it was written, the
-  running total, the summary, the table of deductions with its total, the notes, and the sentence
-  that says what's owed.
+  running total, the summary with its `Allowance spent` time, the table of deductions with its
+  total, the notes, and the sentence that says what's owed.
 - The command itself, which passes the files along and sets the exit code. So it's only tested that
   `--deductions` changes nothing but its table.
 
