@@ -1,12 +1,7 @@
 # Notes
 
 ## Open questions about the spec
-- Whose deduction is a minute in which several clauses apply? The ticket for `--deductions` has each
-  clause take off every minute in which it applies, and has the total add up the lines. Where
-  clauses overlap, that would deduct a minute twice, which SPEC.md and rule 2 forbid. So for now the
-  minute goes to one clause, as under "Other rules". The total is then the time that really came
-  off, but reordering two overlapping excuses moves time from one's line to the other's. Would the
-  owner rather show each clause's full time, with a line that takes the overlap back out?
+None.
 
 ## Rules that must always hold
 1. Every minute of the port call is in exactly one stretch of the statement.
