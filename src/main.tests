@@ -749,3 +749,28 @@ test "a weekend's deduction is in hours" with scenarios {
     """
   expect_deductions(contract, log, above, deductions, below)
 }
+
+fn rain_clauses_with(written: Str, instead: Str) -> Text {
+  rain_clauses.utf8_lossy().replace(written, instead)
+}
+
+fn expect_refusal(contract: [u8], log: [u8], message: Str) {
+  with_files(contract, log, () => {
+    expect run_command("contract log")
+      == CommandResult { exit_code: 1, stderr: "laytime: {message}\n" }
+  })
+}
+
+test "a time after several days is refused, with how to write each meaning" with scenarios {
+  (days, on_last) = each(
+    ("Monday to Friday", "Monday 00:00 to Friday 08:00"),
+    ("Monday or Thursday", "Monday or (Thursday 08:00)"),
+  )
+
+  expect_refusal(
+    rain_clauses_with("6 hours after notice", "next {days} 08:00 from notice"),
+    rain_log,
+    "contract:7: a time after several days is ambiguous: write it like '{days} while 08:00' if "
+      + "it's on each day, or like '{on_last}' if it's only on the last",
+  )
+}
