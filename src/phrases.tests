@@ -97,6 +97,16 @@ type Meant =
   | except(Meant, Meant)
   | prefixed(Prefix, Meant)
   | lasting(Meant)
+  | at_eight_on(SeveralDays)
+
+table Days | text: Str {
+  weekday  | "Sunday"
+  weekdays | "Monday to Friday"
+  date     | "2027-03-01"
+  dates    | "2027-03-04 to 2027-03-06"
+}
+
+type SeveralDays = List<Days> where it.size > 1 or it.any(days => days is :weekdays | :dates)
 
 table Prefix | text: Str {
   negated    | "not"
@@ -116,6 +126,10 @@ fn written(meant: Meant, is_bare: Bool) -> Text {
     :except(a, b) => "{operand(a, is_bare)} unless {operand(b, is_bare)}"
     :prefixed(prefix, a) => "{prefix.text} {operand(a, is_bare and a is not :either(_, _))}"
     :lasting(a) => "{operand(a, is_bare)} lasting at least 1 hour"
+    :at_eight_on(several) => {
+      days = several.map(each => "{each.text}").join(" or ")
+      if is_bare { "{days} 08:00" } else { "({days}) while 08:00" }
+    }
   }
 }
 
