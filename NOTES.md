@@ -51,6 +51,8 @@ None.
 - A spell is measured whole, including any part before the clock starts or after it stops.
 - A daily or weekly range that ends where it begins, such as `08:00 to 08:00`, is the whole cycle.
   `Monday to Monday` includes its last day, and so is just Monday.
+- A time after several days is refused with the line of the day that has the time. A parenthesis or
+  a defined name keeps days apart, so `(Monday) or Thursday 08:00` is allowed.
 - The calendar runs from 0000-01-01 00:00 up to 9999-12-31 23:59, and a time that would be later
   never comes. Days and weeks go on past both ends, so no spell is cut short there.
 - An amount is rounded once, with half a cent going up, and has two decimal places in any currency.

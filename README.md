@@ -130,6 +130,15 @@ Three kinds of phrase have a fixed meaning. Wherever else a phrase could be read
 - `7 hours before holiday or 8 hours after holiday` means `(7 hours before holiday) or (8 hours
   after holiday)`, and likewise with `not` and `first`.
 
+A weekday or date with a time is refused if it comes straight after one with none, joined by `to` or
+`or`, since the time could be meant for each day or just the last. A day that begins its own range
+is allowed, as in `Sunday or Saturday 12:00 to Monday 08:00`.
+
+| In place of | For 08:00 on each day | For 08:00 on just the last |
+|-|-|-|
+| `Monday to Friday 08:00` | `Monday to Friday while 08:00` | `Monday 00:00 to Friday 08:00` |
+| `Monday or Thursday 08:00` | `Monday or Thursday while 08:00` | `Monday or (Thursday 08:00)` |
+
 | Time | Meaning |
 |-|-|
 | `notice` | A logged moment, or the first if there are several. `end of notice` is the last. |

@@ -15,11 +15,13 @@ pub fn weekday_number(word: Str) -> Size? {
 
 // Reads a calendar condition, if one is next.
 pub fn condition(edit words: Words) -> Condition? {
-  if weekday_number(words.peek_word()) is not none { return weekly(edit words) }
+  if is_weekday_next(words) { return weekly(edit words) }
   if is_date_next(words) { return :between(dates(edit words)) }
   if is_time_next(words) { return daily(edit words) }
   none
 }
+
+fn is_weekday_next(words: Words) -> Bool { weekday_number(words.peek_word()) is not none }
 
 pub fn is_date_next(words: Words) -> Bool { words.peek_figure().count("-") == 2 }
 
@@ -46,17 +48,57 @@ fn weekday(edit words: Words) -> Int {
 }
 
 // Reads DAY [TIME] [to DAY [TIME]]. A day with no time is taken whole, at either end, and a single
-// day with a time is that one minute.
+// day with a time is that one minute. A time can't come straight after two days, since it could be
+// meant for both.
 fn day_range(edit words: Words, read_day: fn(edit Words) -> Int fails Mistake) -> (Int, Int) {
   first_day = read_day(edit words)
   first_time: TimeOfDay? = if is_time_next(words) { time_of_day(edit words) } else { none }
   from = first_day + (first_time else 0)
   if not words.eat("to") {
-    return (from, from + if first_time is none { day } else { 1 })
+    if first_time is not none { return (from, from + 1) }
+    words.look_ahead(refuse_time_after_or)
+    return (from, from + day)
   }
 
+  line = words.line()
   last_day = read_day(edit words)
-  (from, last_day + if is_time_next(words) { time_of_day(edit words) } else { day })
+  if not is_time_next(words) {
+    words.look_ahead(refuse_time_after_or)
+    return (from, last_day + day)
+  }
+
+  to = last_day + time_of_day(edit words)
+  if first_time is none {
+    fail time_after_days(line, "Monday to Friday while 08:00", "Monday 00:00 to Friday 08:00")
+  }
+
+  (from, to)
+}
+
+// After a day with no time, `or DAY TIME` is only clear if it begins a range.
+fn refuse_time_after_or(edit ahead: Words) {
+  if not ahead.eat("or") { return }
+
+  line = ahead.line()
+  if is_weekday_next(ahead) {
+    _ = weekday(edit ahead)
+  } else if is_date_next(ahead) {
+    _ = date(edit ahead)
+  } else {
+    return
+  }
+
+  if not is_time_next(ahead) { return }
+  _ = time_of_day(edit ahead)
+  if ahead.peek_word() != "to" {
+    fail time_after_days(line, "Monday or Thursday while 08:00", "Monday or (Thursday 08:00)")
+  }
+}
+
+fn time_after_days(line: Int, on_each: Str, on_last: Str) -> Mistake {
+  message = "a time after several days is ambiguous: write it like '{on_each}' if it's on each "
+    + "day, or like '{on_last}' if it's only on the last"
+  Mistake { line, message }
 }
 
 fn on_calendar(minute: Int, line: Int) -> Minute {

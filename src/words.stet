@@ -40,6 +40,13 @@ pub fn Words.expected(self, what: Str) -> Mistake {
   @mistake("expected {what}, but found {found}")
 }
 
+// Lets `look` read on, and then goes back. Unlike a copy, this costs no more in a long contract.
+pub fn Words.look_ahead(edit self, look: fn(edit Words) fails Mistake) {
+  start = copy @input
+  look(edit self)
+  @input = start
+}
+
 fn Words.peek(self, bytes: AsciiSet) -> Str { @input.rest[..@input.rest.skip(0, bytes)] }
 
 // Returns the next word as a name's key, or an empty text if something else is next.
