@@ -774,3 +774,65 @@ test "a time after several days is refused, with how to write each meaning" with
       + "it's on each day, or like '{on_last}' if it's only on the last",
   )
 }
+
+const rain_title = "MV Straits Pioneer, loading at Singapore"
+
+// Checks the statement for a log under the first example's clauses.
+fn expect_rain_statement(log: Str, statement: Str) {
+  expect_statement(rain_clauses.utf8_lossy(), log, "{rain_title}\n\n{statement}")
+}
+
+test "a date that's a month early keeps its bill, and gets a note" with scenarios {
+  log = rain_log.utf8_lossy().replace("rain,2027-03-01 15:00", "rain,2027-02-01 15:00")
+  statement = """
+    From                  To                    Length  Counted  Total  Verdict      Clause
+    Mon 2027-02-01 15:00  Mon 2027-03-01 08:00  665:00        -         not started  6 Notice
+    Mon 2027-03-01 08:00  Mon 2027-03-01 17:00    9:00        -         excused      8 Weather
+    Mon 2027-03-01 17:00  Mon 2027-03-01 18:00    1:00        -         excused      8 Weather; 9 Breakdown
+    Mon 2027-03-01 18:00  Mon 2027-03-01 19:30    1:30        -         excused      9 Breakdown
+    Mon 2027-03-01 19:30  Wed 2027-03-03 02:00   30:30    30:30  30:30  laytime      5 Laytime
+    Wed 2027-03-03 02:00  Wed 2027-03-03 04:00    2:00        -         excused      8 Weather
+    Wed 2027-03-03 04:00  Wed 2027-03-03 05:00    1:00        -         excused      8 Weather; 9 Breakdown
+    Wed 2027-03-03 05:00  Wed 2027-03-03 06:00    1:00        -         excused      9 Breakdown
+    Wed 2027-03-03 06:00  Wed 2027-03-03 09:45    3:45     3:45  34:15  laytime      5 Laytime
+
+    Clock starts  Mon 2027-03-01 08:00  6 Notice
+    Clock stops   Wed 2027-03-03 09:45  7 Completion
+    Time allowed  36:00 (1d 12h 00m)    5 Laytime
+    Time counted  34:15 (1d 10h 15m)
+    Time saved    1:45 (0d 01h 45m)
+
+    Note: the log runs for more than 21 days, from 2027-02-01 15:00 to 2027-03-03 09:45.
+
+    The owner owes USD 656.25 in despatch, for 1:45 at USD 9,000.00 per day (clause 11).
+    """
+  expect_rain_statement(log, statement)
+}
+
+test "a log of exactly 21 days gets no note" with scenarios {
+  log = rain_log.utf8_lossy() + "rain,2027-02-10 09:45,2027-02-10 11:00,\n"
+  statement = """
+    From                  To                    Length  Counted  Total  Verdict      Clause
+    Wed 2027-02-10 09:45  Mon 2027-03-01 08:00  454:15        -         not started  6 Notice
+    Mon 2027-03-01 08:00  Mon 2027-03-01 15:00    7:00     7:00   7:00  laytime      5 Laytime
+    Mon 2027-03-01 15:00  Mon 2027-03-01 17:00    2:00        -         excused      8 Weather
+    Mon 2027-03-01 17:00  Mon 2027-03-01 18:00    1:00        -         excused      8 Weather; 9 Breakdown
+    Mon 2027-03-01 18:00  Mon 2027-03-01 19:30    1:30        -         excused      9 Breakdown
+    Mon 2027-03-01 19:30  Wed 2027-03-03 00:30   29:00    29:00  36:00  laytime      5 Laytime
+    Wed 2027-03-03 00:30  Wed 2027-03-03 02:00    1:30     1:30  37:30  demurrage    10 Demurrage
+    Wed 2027-03-03 02:00  Wed 2027-03-03 04:00    2:00     2:00  39:30  demurrage    10 Demurrage; 8 Weather (lapsed)
+    Wed 2027-03-03 04:00  Wed 2027-03-03 05:00    1:00        -         excused      9 Breakdown; 8 Weather (lapsed)
+    Wed 2027-03-03 05:00  Wed 2027-03-03 06:00    1:00        -         excused      9 Breakdown
+    Wed 2027-03-03 06:00  Wed 2027-03-03 09:45    3:45     3:45  43:15  demurrage    10 Demurrage
+
+    Clock starts     Mon 2027-03-01 08:00  6 Notice
+    Allowance spent  Wed 2027-03-03 00:30
+    Clock stops      Wed 2027-03-03 09:45  7 Completion
+    Time allowed     36:00 (1d 12h 00m)    5 Laytime
+    Time counted     43:15 (1d 19h 15m)
+    Time over        7:15 (0d 07h 15m)
+
+    The charterer owes USD 5,437.50 in demurrage, for 7:15 at USD 18,000.00 per day (clause 10).
+    """
+  expect_rain_statement(log, statement)
+}
