@@ -115,6 +115,7 @@ data Voyage {
   loading_length: Slot,
   exceptions: List<(ShallowPhrase, Suffix, Portion?)>,  // An excuse has no portion.
   spells: List<(Weather, Slot, Few)>,
+  survey: Few?,  // A moment that no clause mentions, so many slots past 21 days from slot 0.
   demurrage: Price,
   despatch: Price?,
 }
@@ -179,7 +180,7 @@ fn Grid.written(self, phrase: Phrase) -> Text {
   "({text})"
 }
 
-// Nothing that's logged or dated has any effect from this slot on.
+// Nothing that's logged or dated has any effect on a clause from this slot on.
 const quiet = 40
 
 // A week of single minutes is too many for the model to search, so there a wait is given an end.
@@ -215,7 +216,7 @@ fn Voyage.loading_to(self) -> Int { @loading_from + @loading_length }
 
 fn Voyage.clauses(self) -> Text {
   var clauses = """
-    moments notice
+    moments notice, survey
     periods loading, rain, swell
     define night = 18:00 to 06:00
     clause A: allow {@grid.length(@allowed)}
@@ -242,24 +243,29 @@ fn Voyage.clauses(self) -> Text {
   clauses
 }
 
-data Row { event: Event, from: Int, to: Int }
+data Row { event: Text, from: Int, to: Int }
 
 fn Voyage.rows(self) -> List<Row> {
-  var rows: List<Row> = [Row { event: :loading, from: @loading_from, to: @loading_to() }]
+  var rows: List<Row> = [Row { event: "loading", from: @loading_from, to: @loading_to() }]
   for (weather, from, length) in @spells {
-    rows.push(Row { event: if weather == :rain { :rain } else { :swell }, from, to: from + length })
+    rows.push(Row { event: weather.name, from, to: from + length })
   }
 
-  rows.push(Row { event: :notice, from: @notice, to: @notice })
-  if @second_notice is some(at) { rows.push(Row { event: :notice, from: at, to: at }) }
+  rows.push(Row { event: "notice", from: @notice, to: @notice })
+  if @second_notice is some(at) { rows.push(Row { event: "notice", from: at, to: at }) }
+  if @survey is some(late) {
+    at = 21 * day / @grid.step + late
+    rows.push(Row { event: "survey", from: at, to: at })
+  }
+
   rows
 }
 
 fn Voyage.log(self) -> Text {
   var text = "event,from,to\n"
   for row in @rows() {
-    to: Text = if row.event == :notice { "" } else { @grid.stamp(row.to) }
-    text.add("{row.event.name},{@grid.stamp(row.from)},{to}\n")
+    to: Text = if row.event is "notice" | "survey" { "" } else { @grid.stamp(row.to) }
+    text.add("{row.event},{@grid.stamp(row.from)},{to}\n")
   }
 
   text
@@ -314,9 +320,9 @@ data NoTime { reason: Text }
 fn Voyage.slot_of(self, when: When) -> Int {
   match when {
     :notice => min(@notice, @second_notice else @notice)
-    :start_of(event) => @rows().filter(row => row.event == event).map(row => row.from).min()
+    :start_of(event) => @rows().filter(row => row.event == event.name).map(row => row.from).min()
       else fail NoTime { reason: "the log has no '{event.name}'" }
-    :end_of(event) => @rows().filter(row => row.event == event).map(row => row.to).max()
+    :end_of(event) => @rows().filter(row => row.event == event.name).map(row => row.to).max()
       else fail NoTime { reason: "the log has no '{event.name}'" }
     :at(slot) => slot
     :after(n, a) => @slot_of(a) + n
@@ -516,6 +522,17 @@ fn Voyage.owed(self, used: Int) -> Text {
   }
 }
 
+fn Voyage.log_notes(self) -> List<Text> {
+  times = @rows().flat_map(row => [@grid.minute(row.from), @grid.minute(row.to)]).sorted()
+  (earliest, latest) = (times[0], times[times.size - 1])
+  var notes = List<Text>()
+  if latest - earliest > 21 * day {
+    notes.push("the log runs for more than 21 days, from {stamp(earliest)} to {stamp(latest)}")
+  }
+
+  notes
+}
+
 fn Voyage.expected(self, with_deductions: Bool) -> List<Text> {
   var unused_starts = List<Text>(), unused_stops = List<Text>()
   start = @winner(@starts, "B", edit unused_starts)
@@ -523,7 +540,7 @@ fn Voyage.expected(self, with_deductions: Bool) -> List<Text> {
   stop = @winner(@stops, "C", edit unused_stops)
     else return ["the clock never stops: {unused_stops.join("; ")}"]
 
-  var remarks = unused_starts + unused_stops
+  var remarks = @log_notes() + unused_starts + unused_stops
   if stop.slot < start.slot {
     remarks.push("the clock stops before it's due to start, so no time counts")
   }
