@@ -77,6 +77,14 @@ may be in any order, and may overlap. Times are the port's local time, as `2027-
 `24:00` is the end of a day. A moment leaves `to` empty. `All fast` in the log is `all-fast` in the
 contract. An event that the contract doesn't declare is refused, in case it's misspelled.
 
+**A mistyped date.** A log can't show that a date is wrong, so it's billed as it stands. But if its
+latest time is more than 21 days after its earliest, the statement's first note says so:
+
+    Note: the log runs for more than 21 days, from 2027-02-01 15:00 to 2027-03-03 09:45.
+
+Only logged times matter, and exactly 21 days gets no note. So a mistyped date that leaves the log
+within 21 days gets none.
+
 ## The contract
 Capitals and line breaks make no difference, and `#` begins a comment. Declare a name before you use
 it.
@@ -291,6 +299,9 @@ kind of condition and time means. It's proved that:
 - Once both files are read, a bill is only refused if the clock never starts or never stops, if
   definitions are nested too deeply, or if a rate is so high that 10,000 years of it would be too
   large an amount to hold.
+
+**A log that runs too long.** A log is found to be long just when one of its times is more than 21
+days after another, and the two times that are given for the note are its earliest and its latest.
 
 **What can't happen to either side.**
 - No minute counts before a clause has started the clock, or after any has stopped it.

@@ -40,7 +40,7 @@ fn run(options: Options) {
   log = port_log.parse(log_text, contract.events) catch e { fail located(e, log_file) }
   outcome = apply.apply(contract, log) catch e { fail located(e, contract_file) }
 
-  output = statement.as_text(contract, outcome, with_deductions: options.deductions)
+  output = statement.as_text(contract, log, outcome, with_deductions: options.deductions)
   io.with_stdout(printer => printer(output)) catch e {
     fail Failure.write_failed("the statement is incomplete: {e.text()}")
   }

@@ -836,3 +836,12 @@ test "a log of exactly 21 days gets no note" with scenarios {
     """
   expect_rain_statement(log, statement)
 }
+
+test "a clock that runs for months gets no note, since only logged times matter" with scenarios {
+  contract = rain_clauses_with("6 hours after notice", "2027-01-01 00:00")
+    .replace("end of loading", "2027-06-01 00:00")
+  with_files(contract, each(rain_log.utf8_lossy(), "event,from,to\n"), () => {
+    result = run_command("contract log")
+    expect result.exit_code == 0 and not result.stdout.contains("Note:")
+  })
+}

@@ -136,3 +136,32 @@ pub fn extent_of(spans: [DatedSpan]) -> DatedSpan? {
   to = try spans.map(span => span.to).max()
   Span { from, to }
 }
+
+// A log that runs for longer may have a mistyped date.
+pub const usual_days = 21
+
+// Returns the span from the earliest logged time to the latest, if that's unusually long.
+pub fn PortLog.overlong_span(self) -> DatedSpan? {
+  claim (result is not none) == any _, spans in @rows {
+    any early in spans {
+      any _, others in @rows {
+        any late in others { late.to - early.from > 21 * 24 * 60 }
+      }
+    }
+  }
+
+  claim if result is some(whole) {
+    (every _, spans in @rows {
+      every span in spans { whole.from <= span.from and span.to <= whole.to }
+    })
+      and (any _, spans in @rows {
+        any span in spans { span.from == whole.from }
+      })
+      and (any _, spans in @rows {
+        any span in spans { span.to == whole.to }
+      })
+  }
+
+  whole = try extent_of(@rows.filter_map((_, spans) => extent_of(spans)))
+  if whole.length() > usual_days * calendar.day { whole } else { none }
+}

@@ -6,6 +6,7 @@ import ./bill { Charge, Money, Rate }
 import ./calendar { Minute, Seconds, format_hours, format_with_weekday, seconds_per_minute }
 import ./contract { Clause, Contract, Exception, Heading }
 import ./deductions
+import ./port_log { PortLog }
 import ./timesheet { Answer, Ruling, Verdict }
 
 // Without a `count` clause, all that's counted is whole minutes.
@@ -189,8 +190,16 @@ fn what_is_owed(contract: Contract, outcome: Outcome, detail: Detail) -> Text {
 }
 
 // Points out what's allowed, but could also come from a slip in the log, or look like one.
-fn notes(outcome: Outcome) -> Text? {
-  var remarks = outcome.unused.map(unused => apply.explain(unused))
+fn notes(log: PortLog, outcome: Outcome) -> Text? {
+  var remarks = List<Text>()
+  if log.overlong_span() is some(span) {
+    remarks.push(
+      "the log runs for more than {port_log.usual_days} days, "
+        + "from {calendar.format(span.from)} to {calendar.format(span.to)}"
+    )
+  }
+
+  for unused in outcome.unused { remarks.push(apply.explain(unused)) }
   if outcome.stop.at < outcome.start.at {
     remarks.push("the clock stops before it's due to start, so no time counts")
   }
@@ -207,14 +216,19 @@ fn notes(outcome: Outcome) -> Text? {
   remarks.map(remark => "Note: {remark}.\n").join("")
 }
 
-pub fn as_text(contract: Contract, outcome: Outcome, with_deductions: Bool = false) -> Text {
+pub fn as_text(
+  contract: Contract,
+  log: PortLog,
+  outcome: Outcome,
+  with_deductions: Bool = false,
+) -> Text {
   detail = detail_for(contract)
   var sections = List<Text>()
   if contract.title is some(title) { sections.push("{printf.replace_control_chars(title)}\n") }
   sections.push(stretch_table(contract, outcome, detail))
   sections.push(summary(contract, outcome, detail))
   if with_deductions { sections.push(deduction_table(contract, outcome, detail)) }
-  if notes(outcome) is some(text) { sections.push(text) }
+  if notes(log, outcome) is some(text) { sections.push(text) }
   sections.push("{what_is_owed(contract, outcome, detail)}\n")
   sections.join("\n")
 }

@@ -1,7 +1,6 @@
 // Compares whole statements with a slow model, which is written from README.md and calls none of
 // the program's code. It works in a few slots of equal length, so that times often tie.
 import ./parser
-import ./port_log
 
 const hour = 60
 const day = 24 * hour
@@ -276,7 +275,9 @@ fn Voyage.printed(self, with_deductions: Bool) -> List<Text> {
   contract = parser.parse(@clauses())
   log = port_log.parse(@log(), contract.events)
   outcome = apply.apply(contract, log) catch mistake { return [mistake.message] }
-  as_text(contract, outcome, with_deductions).lines().map(line => line.words().list().join(" "))
+  as_text(contract, log, outcome, with_deductions)
+    .lines()
+    .map(line => line.words().list().join(" "))
 }
 
 // A range may wrap around its cycle, and one that ends where it begins is the whole of it.
