@@ -845,3 +845,45 @@ test "a clock that runs for months gets no note, since only logged times matter"
     expect result.exit_code == 0 and not result.stdout.contains("Note:")
   })
 }
+
+test "a row that's lost to two stray quotes keeps its bill, and gets a note" with scenarios {
+  log = rain_log.utf8_lossy()
+    + "rain,2027-03-02 01:00,2027-03-02 02:00,\"heavy\n"
+    + "rain,2027-03-02 0300,2027-03-02 04:00,swell 6\"\n"
+  statement = """
+    From                  To                    Length  Counted  Total  Verdict      Clause
+    Mon 2027-03-01 02:00  Mon 2027-03-01 08:00    6:00        -         not started  6 Notice
+    Mon 2027-03-01 08:00  Mon 2027-03-01 15:00    7:00     7:00   7:00  laytime      5 Laytime
+    Mon 2027-03-01 15:00  Mon 2027-03-01 17:00    2:00        -         excused      8 Weather
+    Mon 2027-03-01 17:00  Mon 2027-03-01 18:00    1:00        -         excused      8 Weather; 9 Breakdown
+    Mon 2027-03-01 18:00  Mon 2027-03-01 19:30    1:30        -         excused      9 Breakdown
+    Mon 2027-03-01 19:30  Tue 2027-03-02 01:00    5:30     5:30  12:30  laytime      5 Laytime
+    Tue 2027-03-02 01:00  Tue 2027-03-02 02:00    1:00        -         excused      8 Weather
+    Tue 2027-03-02 02:00  Wed 2027-03-03 01:30   23:30    23:30  36:00  laytime      5 Laytime
+    Wed 2027-03-03 01:30  Wed 2027-03-03 02:00    0:30     0:30  36:30  demurrage    10 Demurrage
+    Wed 2027-03-03 02:00  Wed 2027-03-03 04:00    2:00     2:00  38:30  demurrage    10 Demurrage; 8 Weather (lapsed)
+    Wed 2027-03-03 04:00  Wed 2027-03-03 05:00    1:00        -         excused      9 Breakdown; 8 Weather (lapsed)
+    Wed 2027-03-03 05:00  Wed 2027-03-03 06:00    1:00        -         excused      9 Breakdown
+    Wed 2027-03-03 06:00  Wed 2027-03-03 09:45    3:45     3:45  42:15  demurrage    10 Demurrage
+
+    Clock starts     Mon 2027-03-01 08:00  6 Notice
+    Allowance spent  Wed 2027-03-03 01:30
+    Clock stops      Wed 2027-03-03 09:45  7 Completion
+    Time allowed     36:00 (1d 12h 00m)    5 Laytime
+    Time counted     42:15 (1d 18h 15m)
+    Time over        6:15 (0d 06h 15m)
+
+    Clause          Deducted
+    8 Weather           4:00
+    9 Breakdown         3:30
+    Total deducted      7:30
+
+    Note: lines 8 to 9 of the log were read as one row.
+
+    The charterer owes USD 4,687.50 in demurrage, for 6:15 at USD 18,000.00 per day (clause 10).
+    """
+  with_files(rain_clauses, log, () => {
+    expect run_command("--deductions contract log")
+      == CommandResult { stdout: "{rain_title}\n\n{statement}\n" }
+  })
+}
