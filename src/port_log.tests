@@ -1,3 +1,7 @@
+import ./apply
+import ./parser
+import ./statement
+
 fn read(text: Str) -> PortLog {
   parse(text, Map.of_pairs([("notice", EventKind.moment), ("heavy-rain", EventKind.period)]))
 }
@@ -161,6 +165,73 @@ test "a quote that runs from any row to a ditto mark in a later one is refused" 
       }
     }
   }
+}
+
+const fixed_clock = """
+  moments notice
+  periods heavy-rain
+  clause 1: allow 1 hour
+  clause 2: start at 1970-01-01 00:00
+  clause 3: stop at 1970-01-01 03:00
+  clause 4: demurrage USD 1 per minute
+  """
+
+fn printed_notes(log: PortLog) -> List<Text> {
+  contract = parser.parse(fixed_clock)
+  printed = statement.as_text(contract, log, apply.apply(contract, log))
+  printed.lines().filter(line => line.starts_with("Note:")).map(line => "{line}")
+}
+
+// In any text that's valid CSV, a row goes on to the next line while its quotes are odd in number.
+fn notes_due(text: Str) -> List<Text> {
+  var notes = List<Text>(), quotes = 0, first = 1
+  for at, line in text.lines() {
+    quotes += line.count("\"")
+    if quotes % 2 == 1 { continue }
+    last = at + 1
+    if last > first {
+      notes.push("Note: lines {first} to {last} of the log were read as one row.")
+    }
+
+    first = last + 1
+  }
+
+  notes
+}
+
+test "wherever two stray quotes are, the log is refused or the lines they join get a note" (
+  sheet: Sheet,
+  has_crlf: Bool,
+  blank_lines: Gap,
+) {
+  lines = sheet.lines()
+  line_end = (if has_crlf { "\r\n" } else { "\n" }).repeat(1 + blank_lines)
+  for opens in 0..lines.size {
+    for closes in opens + 1..lines.size {
+      for opening in ["\"", "\"heavy", "\"heavy, hatches closed"] {
+        for closing in ["\"", "swell 6\"", "swell, 6\""] {
+          var typed = copy lines
+          typed[opens][sheet.remark_at] = opening
+          typed[closes][sheet.remark_at] = closing
+          text = typed.map(cells => cells.join(",")).join(line_end)
+          log = read(text) catch _ { continue }
+          expect not notes_due(text).is_empty() and printed_notes(log) == notes_due(text)
+        }
+      }
+    }
+  }
+}
+
+test "any row of several lines gets a note, even the header or one that's blank" {
+  (text, lines) = each(
+    ("\u{feff}event,from,to,\"master's\nremarks\"\n", "1 to 2"),
+    ("\r\n\r\nevent,from,to,\"master's\r\n\r\nremarks\"", "3 to 5"),
+    ("event,from,to,remarks\n,,,\"\n\"\n", "2 to 3"),
+    ("event,from,to\n\"heavy\nrain\",1970-01-01 01:00,1970-01-01 02:00\n", "2 to 3"),
+    ("event,from,to,a,b\nnotice,1970-01-01 01:00,,\"x\ny\",\"x\ry\nz\"\n", "2 to 4"),
+  )
+
+  expect printed_notes(read(text)) == ["Note: lines {lines} of the log were read as one row."]
 }
 
 test "two columns that are ignored may have the same heading" {

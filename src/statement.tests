@@ -115,6 +115,7 @@ data Voyage {
   exceptions: List<(ShallowPhrase, Suffix, Portion?)>,  // An excuse has no portion.
   spells: List<(Weather, Slot, Few)>,
   survey: Few?,  // A moment that no clause mentions, so many slots past 21 days from slot 0.
+  line_breaks: List<Few>,  // How many are in the remark of the header, and then of each row.
   demurrage: Price,
   despatch: Price?,
 }
@@ -260,11 +261,16 @@ fn Voyage.rows(self) -> List<Row> {
   rows
 }
 
+// The header is row 0.
+fn Voyage.line_breaks_in(self, row: Int) -> Int { @line_breaks.get(row) else 0 }
+
+fn Voyage.remark(self, row: Int) -> Text { "\"remark{"\nmore".repeat(@line_breaks_in(row))}\"" }
+
 fn Voyage.log(self) -> Text {
-  var text = "event,from,to\n"
-  for row in @rows() {
+  var text = "event,from,to,{@remark(0)}\n"
+  for at, row in @rows() {
     to: Text = if row.event is "notice" | "survey" { "" } else { @grid.stamp(row.to) }
-    text.add("{row.event},{@grid.stamp(row.from)},{to}\n")
+    text.add("{row.event},{@grid.stamp(row.from)},{to},{@remark(at + 1)}\n")
   }
 
   text
@@ -529,6 +535,16 @@ fn Voyage.log_notes(self) -> List<Text> {
   var notes = List<Text>()
   if latest - earliest > 21 * day {
     notes.push("the log runs for more than 21 days, from {stamp(earliest)} to {stamp(latest)}")
+  }
+
+  var line = 1
+  for row in 0..=@rows().size {
+    last = line + @line_breaks_in(row)
+    if last > line {
+      notes.push("lines {line} to {last} of the log were read as one row")
+    }
+
+    line = last + 1
   }
 
   notes
