@@ -16,13 +16,14 @@ None.
 6. Nobody pays for a ship that kept within its allowance, and an overrun is charged pro rata to the
    second, to the nearest cent.
 7. A misspelled event, a malformed time or a clause that can't be read is refused with its line,
-   and never skipped on the way to a bill.
+   and never skipped on the way to a bill, unless it's inside a remark's quotes, as under rule 11.
 8. A contract with no `count` clause gets a statement with no shares and no seconds, and may use
    `count` as a name, as any contract may.
 9. No second is deducted twice. `Total deducted` adds up the lines above it, and with the time
    counted and what the allowance cuts from its last minute, it makes up the time that the clock
    ran.
 10. `--deductions` only adds its table. It changes no stretch, summary, note, amount or refusal.
+11. No row of a log is lost to a quote without a refusal or a note.
 
 ## Other rules
 - The allowance is spent when it's met. Rain that begins just as the last allowed minute ends isn't
@@ -60,6 +61,7 @@ None.
 - A log's remark or heading may have several lines, unless its quotes could be strays that swallow a
   row, as two ditto marks (`"`) do. So it's refused if another of its lines has a time in the `from`
   column, or if its first and last lines make whole rows and either quote is alone in its cell.
+- A row of several lines gets its note even if all its cells are blank.
 - A contract's lines may end with any of Unicode's line breaks, such as a word processor's. A log's
   end with LF or CR LF.
 - A clause's number is kept as it's written, so 6(a) and 6(A) are different clauses.

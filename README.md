@@ -85,6 +85,16 @@ latest time is more than 21 days after its earliest, the statement's first note 
 Only logged times matter, and exactly 21 days gets no note. So a mistyped date that leaves the log
 within 21 days gets none.
 
+**Remarks of several lines.** A remark in double quotes may have several lines. But two stray quotes
+look the same, and all the rows between them become one. The log is refused where that's likely, as
+with two ditto marks (`"`). Otherwise it's billed as it was read, and every row of several lines,
+the header too, gets a note:
+
+    Note: lines 8 to 9 of the log were read as one row.
+
+So a row that's lost to stray quotes may get only a note, even if its time is malformed. Check those
+lines. These notes are in the log's order, after the one for 21 days and before all others.
+
 ## The contract
 Capitals and line breaks make no difference, and `#` begins a comment. Declare a name before you use
 it.

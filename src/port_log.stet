@@ -7,8 +7,12 @@ import ./mistake { Mistake }
 import ./periods { DatedSpan, Span }
 import ./words { name_key }
 
-// The rows of each event that was logged. A moment's span is empty.
-pub data PortLog { rows: Map<Text, List<DatedSpan>> }
+pub data PortLog {
+  rows: Map<Text, List<DatedSpan>>,  // The rows of each logged event. A moment's span is empty.
+  joined_lines: List<Lines>,         // Each row of several lines, in the log's order.
+}
+
+pub data Lines { first: Int, last: Int }
 
 type Columns { event: Size, from: Size, to: Size, count: Size }
 
@@ -20,12 +24,12 @@ pub fn parse(text: Str, events: Map<Text, EventKind>) -> PortLog {
 
 fn read_rows(text: Str, events: Map<Text, EventKind>) -> PortLog {
   // A reader that knows the headings would refuse two of the same, even among those we ignore.
-  var reader = csv.reader(text, ',')
-  _ = reader.next()
+  var reader = csv.reader(text, ','), joined_lines = List<Lines>()
+  _ = next_row(edit reader, edit joined_lines)
   columns = read_header(reader.row) catch mistake { fail Mistake { ..mistake, line: reader.line } }
 
   var rows = Map<Text, List<DatedSpan>>()
-  while reader.next() {
+  while next_row(edit reader, edit joined_lines) {
     // A spreadsheet saves an empty row as its commas.
     if reader.row.all(cell => cell.is_blank()) { continue }
 
@@ -36,8 +40,21 @@ fn read_rows(text: Str, events: Map<Text, EventKind>) -> PortLog {
     rows.get_or_insert(name, []).push(span)
   }
 
-  PortLog { rows }
+  PortLog { rows, joined_lines }
 }
+
+// Any row of several lines could hide another between two stray quotes, so each is recorded.
+fn next_row(edit reader: csv.Reader, edit joined_lines: List<Lines>) -> Bool {
+  if not reader.next() { return false }
+  breaks = line_breaks_in(reader.row)
+  if breaks > 0 {
+    joined_lines.push(Lines { first: reader.line, last: reader.line + breaks })
+  }
+
+  true
+}
+
+fn line_breaks_in(row: [Text]) -> Int { row.sum(cell => cell.count("\n")) }
 
 fn read_header(row: [Text]) -> Columns {
   names = row.map(cell => name_key(cell))

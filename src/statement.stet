@@ -199,6 +199,10 @@ fn notes(log: PortLog, outcome: Outcome) -> Text? {
     )
   }
 
+  for lines in log.joined_lines {
+    remarks.push("lines {lines.first} to {lines.last} of the log were read as one row")
+  }
+
   for unused in outcome.unused { remarks.push(apply.explain(unused)) }
   if outcome.stop.at < outcome.start.at {
     remarks.push("the clock stops before it's due to start, so no time counts")
