@@ -134,6 +134,7 @@ type Meant =
   | except(Meant, Meant)
   | prefixed(Prefix, Meant)
   | lasting(Meant)
+  | both_lasting(Meant, Meant)  // Only the minutes that are in both are measured.
   | at_eight_on(SeveralDays)
 
 table Days | text: Str {
@@ -163,6 +164,11 @@ fn written(meant: Meant, is_bare: Bool) -> Text {
     :except(a, b) => "{operand(a, is_bare)} unless {operand(b, is_bare)}"
     :prefixed(prefix, a) => "{prefix.text} {operand(a, is_bare and a is not :either(_, _))}"
     :lasting(a) => "{operand(a, is_bare)} lasting at least 1 hour"
+    :both_lasting(a, b) => if is_bare {
+      "{operand(a, is_bare)} lasting at least 1 hour while {operand(b, is_bare)}"
+    } else {
+      written(:lasting(:both(a, b)), is_bare)
+    }
     :at_eight_on(several) => {
       days = several.map(each => "{each.text}").join(" or ")
       if is_bare { "{days} 08:00" } else { "({days}) while 08:00" }
