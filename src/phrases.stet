@@ -75,6 +75,7 @@ pub fn Names.condition(self, edit words: Words) -> Condition {
 // A reader could take each of these either way, so they need parentheses:
 //   not Sunday or holiday         rain or snow lasting at least 1 hour
 //   not rain while loading        rain while loading or snow
+//   rain lasting at least 1 hour while loading
 fn Names.alternatives(self, edit words: Words, joint: Joint) -> Condition {
   var parts = List<Condition>(), follows_prefix = false
   loop {
@@ -95,6 +96,7 @@ fn Names.alternatives(self, edit words: Words, joint: Joint) -> Condition {
   words.insist_on("lasting at least")
   length = words.length()
   if words.peek_word() == "or" { fail unclear_reach(words, "or") }
+  if words.peek_word() == "while" { fail unclear_reach(words, "lasting") }
   :per_spell(:whole, length, parts.remove(0))
 }
 

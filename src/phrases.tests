@@ -77,6 +77,8 @@ test "a phrase that could cover more or less of a 'while' needs parentheses" {
     "rain while loading or snow while loading",
     "rain while loading or snow",
     "rain while loading lasting at least 30 minutes",
+    "rain lasting at least 30 minutes while loading",
+    "(rain or snow) lasting at least 30 minutes while loading unless snow",
     "rain unless loading lasting at least 30 minutes",
     "first 2 hours of each rain while loading",
     "2 hours after rain while loading",
@@ -86,6 +88,12 @@ test "a phrase that could cover more or less of a 'while' needs parentheses" {
   expect condition_in(text) fails Mistake(mistake)
     and mistake.message.starts_with("use parentheses")
 }
+
+expect condition_in("(rain lasting at least 1 hour) while loading")
+  == :all_of([:per_spell(:whole, 60, :logged("rain")), :logged("loading")])
+
+expect condition_in("rain lasting at least 1 hour unless loading")
+  == condition_in("(rain lasting at least 1 hour) unless loading")
 
 test "a day with a time, straight after a day with none, is refused with its own line" {
   (first, last) = (each("Monday", "2027-03-01"), each("Fridays", "2027-03-05"))
