@@ -932,3 +932,40 @@ test "a time on each day, a measured part of the rain and a day's own range are 
     """
   expect_statement(contract, rain_log.utf8_lossy(), statement)
 }
+
+test "a remark of two lines is read when a time follows it" with scenarios {
+  with_entered = """
+    event,from,to,remarks,entered
+    notice,2027-03-01 02:00,,,2027-03-01 02:05
+    loading,2027-03-01 10:30,2027-03-03 09:45,,2027-03-03 09:50
+    rain,2027-03-01 15:00,2027-03-01 18:00,"hatches closed
+    master informed",2027-03-01 18:05
+    """
+  with_to_last = """
+    event,from,remarks,to
+    notice,2027-03-01 02:00,,
+    loading,2027-03-01 10:30,,2027-03-03 09:45
+    rain,2027-03-01 15:00,"hatches closed
+    master informed",2027-03-01 18:00
+    """
+  statement = """
+    From                  To                    Length  Counted  Total  Verdict      Clause
+    Mon 2027-03-01 02:00  Mon 2027-03-01 08:00    6:00        -         not started  6 Notice
+    Mon 2027-03-01 08:00  Mon 2027-03-01 15:00    7:00     7:00   7:00  laytime      5 Laytime
+    Mon 2027-03-01 15:00  Mon 2027-03-01 18:00    3:00        -         excused      8 Weather
+    Mon 2027-03-01 18:00  Tue 2027-03-02 23:00   29:00    29:00  36:00  laytime      5 Laytime
+    Tue 2027-03-02 23:00  Wed 2027-03-03 09:45   10:45    10:45  46:45  demurrage    10 Demurrage
+
+    Clock starts     Mon 2027-03-01 08:00  6 Notice
+    Allowance spent  Tue 2027-03-02 23:00
+    Clock stops      Wed 2027-03-03 09:45  7 Completion
+    Time allowed     36:00 (1d 12h 00m)    5 Laytime
+    Time counted     46:45 (1d 22h 45m)
+    Time over        10:45 (0d 10h 45m)
+
+    Note: lines 4 to 5 of the log were read as one row.
+
+    The charterer owes USD 8,062.50 in demurrage, for 10:45 at USD 18,000.00 per day (clause 10).
+    """
+  expect_rain_statement(each(with_entered, with_to_last), statement)
+}
