@@ -110,6 +110,8 @@ table Remark | text: Str {
   plain      | "hatches closed"
   comma      | "\"Jurong, berth 5\""
   lines      | "\"stopped:\nholds 1, 2, 3, 4, 5\""
+  two_lines  | "\"hatches closed\nmaster informed\""
+  time       | "1970-01-01 02:05"
 }
 
 type Slip = event | from | to
@@ -165,6 +167,30 @@ test "a quote that runs from any row to a ditto mark in a later one is refused" 
       }
     }
   }
+}
+
+// What may be between a remark's commas.
+table Piece | text: Str {
+  blank     | ""
+  word      | "stopped"
+  time      | "1970-01-01 00:40"
+}
+
+type RemarkLine = List<Piece> where 1 <= it.size <= 4
+type RemarkLines = List<RemarkLine> where 2 <= it.size <= 3
+
+test "the times outside a remark make no difference to whether it's refused" (lines: RemarkLines) {
+  remark = lines.map(line => line.map(piece => "{piece.text}").join(",")).join("\n")
+  sheet = Sheet { place_at: each(0..=3), remark_at: each(0..=4), entries: [] }
+  var verdicts = Set<Bool>()
+  for to in ["", "1970-01-01 01:00"] {
+    for place in ["Jurong", "1970-01-01 01:05"] {
+      row = sheet.cells(["notice", "1970-01-01 01:00", to], place, "\"{remark}\"")
+      verdicts.add(read_lines(sheet.lines() + [row]) succeeds)
+    }
+  }
+
+  expect verdicts.size == 1
 }
 
 const fixed_clock = """
