@@ -59,8 +59,10 @@ None.
 - An amount is rounded once, with half a cent going up, and has two decimal places in any currency.
   Half a minute of a cargo's allowance goes up too.
 - A log's remark or heading may have several lines, unless its quotes could be strays that swallow a
-  row, as two ditto marks (`"`) do. So it's refused if another of its lines has a time in the `from`
-  column, or if its first and last lines make whole rows and either quote is alone in its cell.
+  row, as two ditto marks (`"`) do. With its quotes taken as plain text, it's refused if its first
+  and last lines make whole rows and either quote is alone in its cell, or if more of its lines have
+  a time in the `from` column than the row's one, or the header's none. Of the times outside its
+  quotes, only the row's own `from` is counted there.
 - A row of several lines gets its note even if all its cells are blank.
 - A contract's lines may end with any of Unicode's line breaks, such as a word processor's. A log's
   end with LF or CR LF.

@@ -123,10 +123,15 @@ fn refuse_swallowed_rows(row: [Text], columns: Columns) {
 
 // Looks at the rows that a cell of several lines would make if its quotes were plain text.
 fn holds_other_rows(row: [Text], at: Size, columns: Columns) -> Bool {
+  // The row's own start is still one if it stays in its column. No other time outside the quotes
+  // can be a row's start, even if it lands there.
+  var outside: List<Text> = List.filled(row.size, "")
+  outside[columns.from] = row[columns.from]
+
   var lines = row[at].split('\n').map(line => line.split(',').map(cell => "{cell}"))
   last = lines.size - 1
-  lines[0] = row[..at] + copy lines[0]
-  lines[last].extend(row[at + 1..])
+  lines[0] = outside[..at] + copy lines[0]
+  lines[last].extend(outside[at + 1..])
 
   // This goes by the shape alone, since the lost row's times may be mistyped.
   ends = [lines[0], lines[last]]

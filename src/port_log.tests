@@ -104,6 +104,13 @@ test "a remark may have several lines, which count toward a later mistake's line
   expect read("{text}\nnotise,1970-01-01 00:50,,\n") fails Mistake { line: 5, .. }
 }
 
+test "a time in a remark before 'from' is only refused if the row's own start makes a second" {
+  opening = "event,remarks,from,to\nheavy rain,\"stopped,1970-01-01 00:30,1970-01-01 00:40\n"
+  times = "1970-01-01 01:00,1970-01-01 02:00"
+  expect read("{opening}master informed\",{times}").rows["heavy-rain"].size == 1
+  expect read("{opening}heavy rain,swell 6\",{times}") fails Mistake { line: 2, .. }
+}
+
 // What someone may type in a column that the program ignores.
 table Remark | text: Str {
   empty      | ""
