@@ -63,6 +63,8 @@ None.
   and last lines make whole rows and either quote is alone in its cell, or if more of its lines have
   a time in the `from` column than the row's one, or the header's none. Of the times outside its
   quotes, only the row's own `from` is counted there.
+- The advice to remove the stray quote or put the remark on one line also ends the refusal of a quote
+  that isn't valid CSV, and of a row of several lines with too many or too few cells.
 - A row of several lines gets its note even if all its cells are blank.
 - A contract's lines may end with any of Unicode's line breaks, such as a word processor's. A log's
   end with LF or CR LF.

@@ -87,8 +87,9 @@ within 21 days gets none.
 
 **Remarks of several lines.** A remark in double quotes may have several lines. But two stray quotes
 look the same, and all the rows between them become one. The log is refused where that's likely, as
-with two ditto marks (`"`), but never because of a time outside the quotes. Otherwise it's billed as
-it was read, and every row of several lines, the header too, gets a note:
+with two ditto marks (`"`), but never because of a time outside the quotes. To mend it, remove the
+stray quote, or put the remark on one line. Otherwise it's billed as it was read, and every row of
+several lines, the header too, gets a note:
 
     Note: lines 8 to 9 of the log were read as one row.
 

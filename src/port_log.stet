@@ -16,9 +16,16 @@ pub data Lines { first: Int, last: Int }
 
 type Columns { event: Size, from: Size, to: Size, count: Size }
 
+const quote_advice = "remove the stray quote, or put the remark on one line"
+
 pub fn parse(text: Str, events: Map<Text, EventKind>) -> PortLog {
   read_rows(text, events) catch csv.ParseError(e) {
-    fail Mistake { line: e.line, message: "{e.kind.message()}" }
+    var message = "{e.kind.message()}"
+    if e.kind is :bare_quote | :text_after_quote | :unclosed_quote {
+      message.add(": {quote_advice}")
+    }
+
+    fail Mistake { line: e.line, message }
   }
 }
 
@@ -81,7 +88,9 @@ fn column(names: [Text], name: Str) -> Size {
 
 fn read_row(row: [Text], columns: Columns, events: Map<Text, EventKind>) -> (Text, DatedSpan) {
   if row.size != columns.count {
-    fail Mistake { message: "a row has a different number of cells than the header" }
+    var message = "a row has a different number of cells than the header"
+    if line_breaks_in(row) > 0 { message.add(": {quote_advice}") }
+    fail Mistake { message }
   }
 
   refuse_swallowed_rows(row, columns)
@@ -116,7 +125,9 @@ fn read_row(row: [Text], columns: Columns, events: Map<Text, EventKind>) -> (Tex
 fn refuse_swallowed_rows(row: [Text], columns: Columns) {
   for at, cell in row {
     if cell.has('\n') and holds_other_rows(row, at, columns) {
-      fail Mistake { message: "a \" here isn't closed until a later row, which would be lost" }
+      fail Mistake {
+        message: "a \" here isn't closed until a later row, which would be lost: {quote_advice}",
+      }
     }
   }
 }

@@ -68,6 +68,9 @@ test "a slip in any cell of any row is refused with its line" {
   expect read("event,from,to\n{text}") fails Mistake(mistake) and mistake.line == row + 2
 }
 
+const advice = ": remove the stray quote, or put the remark on one line"
+const swallows_a_row = "a \" here isn't closed until a later row, which would be lost{advice}"
+
 test "a row isn't lost between two ditto marks" {
   text = each(
     "event,from,to,remarks\nnotice,2027-02-04 08:00,,\"\nnotice,2027-02-04 09:00,,\"\n",
@@ -75,10 +78,7 @@ test "a row isn't lost between two ditto marks" {
     "remarks,event,from,to\r\n\",notice,2027-02-04 08:00,\r\n\",notice,2027-02-04 09:00,\r\n",
   )
 
-  expect read(text) fails Mistake {
-    line: 2,
-    message: "a \" here isn't closed until a later row, which would be lost",
-  }
+  expect read(text) fails Mistake { line: 2, message: swallows_a_row }
 }
 
 test "a row isn't lost to a quote after a comma in quotes, before a bad time or in the header" {
@@ -94,8 +94,24 @@ test "a row isn't lost to a quote after a comma in quotes, before a bad time or 
 
   expect read(text) fails Mistake(mistake)
     and mistake.line == line
-    and mistake.message == "a \" here isn't closed until a later row, which would be lost"
+    and mistake.message == swallows_a_row
 }
+
+test "every other refusal for a remark's quotes says what to do too" {
+  (first, second, complaint) = each(
+    ("swell 6\",", ",", "an unquoted cell contains a quote"),
+    ("\"heavy\" rain,", ",", "there's text after a cell's closing quote"),
+    ("\"heavy,", ",", "a quote isn't closed"),
+    ("\",", ",\"", "a row has a different number of cells than the header"),
+  )
+
+  row = "notice,2027-02-04 08:00,"
+  expect read("event,from,to,remarks,place\n{row},{first}\n{row},{second}\n") fails Mistake(mistake)
+    and mistake == Mistake { line: 2, message: "{complaint}{advice}" }
+}
+
+expect complaint_about("notice,2027-02-04 08:00")
+  == "a row has a different number of cells than the header"
 
 test "a remark may have several lines, which count toward a later mistake's line" {
   text =
