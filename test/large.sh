@@ -34,6 +34,16 @@ tail -n 1 out | grep -qF 'The charterer owes USD 5,094,000.00 in demurrage, for 
 "$PROGRAM" --deductions contract log.csv > out
 grep -q '^Total deducted    372:00$' out
 
+# With a remark of two lines on every row, and a time after it, only the notes change.
+awk 'NR == 1 { print $0 ",remarks,entered"; next }
+  { print $0 ",\"hatches closed\nmaster informed\",2037-01-01 00:00" }' log.csv > remarks.csv
+"$PROGRAM" --deductions contract remarks.csv > noted
+grep -v 'of the log were read as one row' noted | diff out -
+grep '^Note:' noted > notes
+[ "$(wc -l < notes)" -eq 89283 ]
+head -n 1 notes | grep -qF 'more than 21 days, from 2027-01-01 00:00 to 2037-01-01 00:00.'
+tail -n 1 notes | grep -qF 'lines 178564 to 178565 of the log were read as one row.'
+
 # At a third, that January counts 15.5 + 15.5 / 3 days, and the other nine have 15.5 days each at
 # 59/60. The overrun is 3,653 days, less 15.5 * 2/3, less 139.5 / 60, less 100.
 sed 's|excuse rain|count rain at 1/3|' contract > in-part
