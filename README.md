@@ -328,10 +328,12 @@ days after another, and the two times that are given for the note are its earlie
 - Demurrage is never for more time than the clock ran beyond the allowance.
 
 **Only tested:**
-- Reading the two files. That includes finding every row of the log, reading rates and shares,
-  turning dates, weekdays and lengths into minutes, working out an allowance from a cargo, grouping
-  a phrase's words, and refusing a mistake with its line. One step is proved: once a share's numbers
-  are read, they make exactly 1 to 59 seconds of a minute, with no rounding, or are refused.
+- Reading the two files. That includes finding every row of the log and which have several lines,
+  reading rates and shares, turning dates, weekdays and lengths into minutes, working out an
+  allowance from a cargo, grouping a phrase's words, and refusing a mistake with its line. So it's
+  only tested that no row is lost to a quote without a refusal or a note. One step is proved: once a
+  share's numbers are read, they make exactly 1 to 59 seconds of a minute, with no rounding, or are
+  refused.
 - Printing. That includes naming the clauses behind each stretch, the share as it was written, the
   running total, the summary with its `Allowance spent` time, the table of deductions with its
   total, the notes, and the sentence that says what's owed.
@@ -340,5 +342,6 @@ days after another, and the two times that are given for the note are its earlie
 
 The tests compare every line of a statement, with and without its deductions, with a slow model's,
 on generated contracts and logs. Those have every kind of condition and time, several starts and
-stops, seven shares, despatch, and steps of a minute, an hour or six hours. Titles, cargo
-allowances, ranges of whole days and the limits on depth only have example tests.
+stops, seven shares, despatch, remarks of several lines, logs of about 21 days, and steps of a
+minute, an hour or six hours. Titles, cargo allowances, the minutes in a range of whole days and the
+limits on depth only have example tests.
