@@ -60,11 +60,11 @@ None.
   Half a minute of a cargo's allowance goes up too.
 - A log's remark or heading may have several lines, unless its quotes could be strays that swallow a
   row, as two ditto marks (`"`) do. With its quotes taken as plain text, it's refused if its first
-  and last lines make whole rows and either quote is alone in its cell, or if more of its lines have
-  a time in the `from` column than the row's one, or the header's none. Of the times outside its
-  quotes, only the row's own `from` is counted there.
-- The advice to remove the stray quote or put the remark on one line also ends the refusal of a quote
-  that isn't valid CSV, and of a row of several lines with too many or too few cells.
+  and last lines make whole rows and either quote is alone in its cell. It's also refused if a time
+  inside its quotes falls in the `from` column. Just one such time is allowed, where it only takes
+  the place of the row's own `from`, which has moved to another column.
+- The advice to remove the stray quote or put the remark on one line also ends the refusal of a
+  quote that isn't valid CSV, and of a row of several lines with too many or too few cells.
 - A row of several lines gets its note even if all its cells are blank.
 - A contract's lines may end with any of Unicode's line breaks, such as a word processor's. A log's
   end with LF or CR LF.

@@ -149,9 +149,9 @@ Three kinds of phrase have a fixed meaning. Wherever else a phrase could be read
 - `7 hours before holiday or 8 hours after holiday` means `(7 hours before holiday) or (8 hours
   after holiday)`, and likewise with `not` and `first`.
 
-`lasting` and `while` need parentheses in either order. `(rain while 08:00 to 16:00) lasting at least
-2 hours` measures only the rain in those hours, and `(rain lasting at least 2 hours) while 08:00 to
-16:00` measures the whole shower.
+`lasting` and `while` need parentheses in either order.
+- `(rain while 08:00 to 16:00) lasting at least 2 hours` measures only the rain in those hours.
+- `(rain lasting at least 2 hours) while 08:00 to 16:00` measures the whole shower.
 
 A weekday or date with a time is refused if it comes straight after one with none, joined by `to` or
 `or`, since the time could be meant for each day or just the last. A day that begins its own range
