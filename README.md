@@ -68,6 +68,9 @@ The charterer owes USD 5,437.50 in demurrage, for 7:15 at USD 18,000.00 per day 
 *despatch* is what some owners pay for time saved. examples/new-year.clauses is a fuller contract,
 with weekends, holidays and working days.
 
+The statement runs from the first logged time to the last, and further if the clock starts earlier
+or stops later. If the clock stops before all of those, the statement begins at the stop.
+
 The exit code is 0 for a statement, 1 for a mistake in the contract or the log, 2 for a wrong
 command line or a file that can't be read, and 3 if the statement couldn't be written.
 
@@ -75,7 +78,8 @@ command line or a file that can't be read, and 3 if the statement couldn't be wr
 The log is CSV in UTF-8, with the columns `event`, `from` and `to`. Other columns are ignored. Rows
 may be in any order, and may overlap. Times are the port's local time, as `2027-03-01 14:30`, and
 `24:00` is the end of a day. A moment leaves `to` empty. `All fast` in the log is `all-fast` in the
-contract. An event that the contract doesn't declare is refused, in case it's misspelled.
+contract. An event that the contract doesn't declare is refused, in case it's misspelled. Lines end
+with LF or CR LF.
 
 **A mistyped date.** A log can't show that a date is wrong, so it's billed as it stands. But if its
 latest time is more than 21 days after its earliest, the statement's first note says so:
@@ -112,14 +116,14 @@ it.
 |-|-|
 | `allow 3 days 12 hours` | The allowance, in days, hours and minutes. |
 | `allow 30,000 tonnes at 7,000 per day` | The same from a loading rate, to the nearest minute. |
-| `start at TIME`, `stop at TIME` | When the clock runs. `at` is optional. If there are several, the earliest that applies wins. |
+| `start at TIME`, `stop at TIME` | When the clock runs. `at` is optional. If there are several, the earliest that applies wins, and of those that tie, the first written. |
 | `start at TIME if TIME is during CONDITION` | A start, or a stop, that only applies sometimes. |
 | `excuse CONDITION` | These minutes don't count, even on demurrage. |
 | `excuse CONDITION until the allowance is spent` | The excuse lapses when the allowance runs out. |
 | `excuse CONDITION once the allowance is spent` | The excuse only applies from then on. |
 | `count CONDITION at 50%`, `count CONDITION at 3/4` | These minutes count in part. It may end with `until` or `once`, as an excuse may. |
 | `demurrage USD 18,000 per day` | What the charterer pays for an overrun, pro rata. It may be `per hour` or `per minute`. |
-| `despatch USD 9,000 per day` | What the owner pays for the allowance that's left. |
+| `despatch USD 9,000 per day` | What the owner pays for the allowance that's left. Without this clause, nothing is owed for time saved. |
 
 A contract needs an allowance, a start, a stop and a demurrage rate.
 
@@ -243,12 +247,12 @@ The charterer owes USD 3,418.75 in demurrage, for 4:33:30 at USD 18,000.00 per d
 - If the allowance runs out partway through a minute, that minute counts only what was left, and a
   note says so. The allowance is spent at that minute's end, and clauses switch there.
 - Demurrage and despatch are pro rata to the second.
-- The statement has the `Share` column, and shows seconds, if the contract has any `count` clause,
-  even one that never applies.
+- The statement has the `Share` column, and shows seconds, just when the contract has a `count`
+  clause, even one that never applies.
 
 ## What each clause took off
-`--deductions`, before or after the two files, adds a table between the summary and any notes. The
-rest of the statement stays the same.
+`--deductions`, before or after the two files, adds a table between the summary and any notes. It
+changes no stretch, summary, note, amount or refusal.
 
     tmp/main --deductions examples/rain.clauses examples/rain.csv
 
