@@ -1,8 +1,10 @@
 // These tests run the real main on a simulated machine.
-import server/scenarios { CommandResult, run_command, start_command, write_file }
+import server/scenarios { CommandResult, run_command, start_command }
+import ./cases/helpers {
+  contract_allowing, expect_deductions, expect_rain_statement, expect_refusal, expect_statement,
+  rain_clauses, rain_log, with_files,
+}
 
-const rain_clauses: [u8] = embed "../examples/rain.clauses"
-const rain_log: [u8] = embed "../examples/rain.csv"
 const rain_statement: [u8] = embed "../examples/rain.txt"
 const rain_deductions: [u8] = embed "../examples/rain-deductions.txt"
 const new_year_clauses: [u8] = embed "../examples/new-year.clauses"
@@ -11,14 +13,6 @@ const new_year_statement: [u8] = embed "../examples/new-year.txt"
 const swell_clauses: [u8] = embed "../examples/swell.clauses"
 const swell_log: [u8] = embed "../examples/swell.csv"
 const swell_statement: [u8] = embed "../examples/swell.txt"
-
-fn with_files(contract: [u8], log: [u8], scene: fn()) {
-  scenarios.run(main, autostart: false, () => {
-    write_file("contract", contract)
-    write_file("log", log)
-    scene()
-  })
-}
 
 test "the first example's statement" with scenarios {
   with_files(rain_clauses, rain_log, () => {
@@ -106,7 +100,7 @@ test "a title can't send control characters to the terminal" with scenarios {
   })
 }
 
-test "nor can a title that's only shown among the deductions" with scenarios {
+test "a title that's only shown among the deductions can't send control characters" with scenarios {
   contract = mixed_rates + "\nclause 6 \"\u{1b}[8m\": excuse Sunday"
   log = "event,from,to\nnotice,2027-03-01 08:00,\nloading,2027-03-01 09:00,2027-03-01 10:00\n"
   with_files(contract, log, () => {
@@ -125,37 +119,31 @@ test "a ship that finishes within its notice time gets a note" with scenarios {
 }
 
 test "a mistake is reported with its file and line, and no statement is printed" with scenarios {
-  with_files(rain_clauses, "event,from,to\nrian,2027-03-01 02:00,2027-03-01 03:00\n", () => {
-    expect run_command("contract log") == CommandResult {
-      exit_code: 1,
-      stderr: "laytime: log:2: 'rian' isn't among the contract's moments or periods\n",
-    }
+  (contract, message) = each(
+    (rain_clauses, "log:2: 'rian' isn't among the contract's moments or periods"),
+    (
+      "\nclause 1: allow 3 weeks",
+      "contract:2: expected 'minutes', 'hours' or 'days', but found 'weeks'",
+    ),
+  )
 
-    write_file("contract", "\nclause 1: allow 3 weeks")
-    expect run_command("contract log") == CommandResult {
-      exit_code: 1,
-      stderr: "laytime: contract:2: expected 'minutes', 'hours' or 'days', but found 'weeks'\n",
-    }
-  })
+  expect_refusal(contract, "event,from,to\nrian,2027-03-01 02:00,2027-03-01 03:00\n", message)
 }
 
-test "a bill that can't be worked out is blamed on the contract" with scenarios {
-  with_files(mixed_rates, "event,from,to\n", () => {
-    expect run_command("contract log") == CommandResult {
-      exit_code: 1,
-      stderr: "laytime: contract:4: the clock never starts: clause 2 doesn't apply, because the "
-        + "log has no 'notice'\n",
-    }
+test "a clock that never starts is blamed on the contract" with scenarios {
+  expect_refusal(
+    mixed_rates,
+    "event,from,to\n",
+    "contract:4: the clock never starts: clause 2 doesn't apply, because the log has no 'notice'",
+  )
+}
 
-    write_file("contract", mixed_rates.replace("1,250.50", "9,000,000,000,000,000"))
-    write_file(
-      "log",
-      "event,from,to\nnotice,2027-03-01 08:00,\nloading,2027-03-01 09:00,2027-03-03 09:00\n",
-    )
-
-    expect run_command("contract log")
-      == CommandResult { exit_code: 1, stderr: "laytime: contract: the amount owed is too large\n" }
-  })
+test "an amount that's too large is blamed on the contract" with scenarios {
+  expect_refusal(
+    mixed_rates.replace("1,250.50", "9,000,000,000,000,000"),
+    "event,from,to\nnotice,2027-03-01 08:00,\nloading,2027-03-01 09:00,2027-03-03 09:00\n",
+    "contract: the amount owed is too large",
+  )
 }
 
 test "asking for deductions changes no refusal" with scenarios {
@@ -190,22 +178,10 @@ test "a reader that goes away ends the tool with 141" with scenarios {
   })
 }
 
-fn expect_statement(contract: Str, log: Str, statement: Str) {
-  with_files(contract, log, () => {
-    expect run_command("contract log") == CommandResult { stdout: "{statement}\n" }
-  })
-}
-
 test "a storm halves demurrage, and not laytime" with scenarios {
-  contract = """
-    moments notice
-    periods loading, storm
-    clause 5 "Laytime": allow 36 hours
-    clause 6 "Notice": start 6 hours after notice
-    clause 7 "Completion": stop at end of loading
-    clause 8 "Storm": count storm at 50% once the allowance is spent
-    clause 20 "Demurrage": demurrage USD 18,000 per day
-    """
+  contract = contract_allowing("36 hours", [
+    `clause 8 "Storm": count storm at 50% once the allowance is spent`,
+  ])
   log = """
     event,from,to
     notice,2027-03-01 02:00,
@@ -232,17 +208,11 @@ test "a storm halves demurrage, and not laytime" with scenarios {
 }
 
 test "shares overlap each other and an excuse, and one lapses" with scenarios {
-  contract = """
-    moments notice
-    periods loading, rain, swell, crane-down
-    clause 5 "Laytime": allow 24 hours
-    clause 6 "Notice": start 6 hours after notice
-    clause 7 "Completion": stop at end of loading
-    clause 8 "Crane": count crane-down at 3/4
-    clause 9 "Weather": excuse rain until the allowance is spent
-    clause 10 "Swell": count swell at 50% until the allowance is spent
-    clause 20 "Demurrage": demurrage USD 18,000 per day
-    """
+  contract = contract_allowing("24 hours", [
+    `clause 8 "Crane": count crane-down at 3/4`,
+    `clause 9 "Weather": excuse rain until the allowance is spent`,
+    `clause 10 "Swell": count swell at 50% until the allowance is spent`,
+  ])
   log = """
     event,from,to
     notice,2027-03-01 02:00,
@@ -283,16 +253,10 @@ test "shares overlap each other and an excuse, and one lapses" with scenarios {
 }
 
 test "an excuse begins at the end of the minute that the allowance cuts short" with scenarios {
-  contract = """
-    moments notice
-    periods loading, rain, swell
-    clause 5 "Laytime": allow 12 hours
-    clause 6 "Notice": start 6 hours after notice
-    clause 7 "Completion": stop at end of loading
-    clause 8 "Swell": count swell at 50%
-    clause 9 "Weather": excuse rain once the allowance is spent
-    clause 20 "Demurrage": demurrage USD 18,000 per day
-    """
+  contract = contract_allowing("12 hours", [
+    `clause 8 "Swell": count swell at 50%`,
+    `clause 9 "Weather": excuse rain once the allowance is spent`,
+  ])
   log = """
     event,from,to
     notice,2027-03-01 02:00,
@@ -323,16 +287,14 @@ test "an excuse begins at the end of the minute that the allowance cuts short" w
 }
 
 test "the allowance cuts short a minute that counts in part" with scenarios {
-  contract = """
-    moments notice
-    periods loading, crane-down, swell
-    clause 5 "Laytime": allow 10 hours
-    clause 6 "Notice": start 6 hours after notice
-    clause 7 "Completion": stop at end of loading
-    clause 8 "Crane": count crane-down at 2/3 until the allowance is spent
-    clause 9 "Swell": count swell at 25%
-    clause 20 "Demurrage": demurrage USD 25,000 per day
-    """
+  contract = contract_allowing(
+    "10 hours",
+    [
+      `clause 8 "Crane": count crane-down at 2/3 until the allowance is spent`,
+      `clause 9 "Swell": count swell at 25%`,
+    ],
+    demurrage: "USD 25,000 per day",
+  )
   log = """
     event,from,to
     notice,2027-03-01 02:00,
@@ -367,17 +329,15 @@ test "the allowance cuts short a minute that counts in part" with scenarios {
 }
 
 test "of equal shares the first written is shown, and despatch is to the second" with scenarios {
-  contract = """
-    moments notice
-    periods loading, swell, shifting
-    clause 5 "Laytime": allow 36 hours
-    clause 6 "Notice": start 6 hours after notice
-    clause 7 "Completion": stop at end of loading
-    clause 8 "Swell": count swell lasting at least 30 minutes at 1/2
-    clause 9 "Shifting": count shifting at 50%
-    clause 20 "Demurrage": demurrage USD 18,500 per day
-    clause 21 "Despatch": despatch USD 9,250 per day
-    """
+  contract = contract_allowing(
+    "36 hours",
+    [
+      `clause 8 "Swell": count swell lasting at least 30 minutes at 1/2`,
+      `clause 9 "Shifting": count shifting at 50%`,
+      `clause 21 "Despatch": despatch USD 9,250 per day`,
+    ],
+    demurrage: "USD 18,500 per day",
+  )
   log = """
     event,from,to
     notice,2027-03-01 02:00,
@@ -406,15 +366,7 @@ test "of equal shares the first written is shown, and despatch is to the second"
 }
 
 test "an event can still be named count, and then there are no shares or seconds" with scenarios {
-  contract = """
-    moments notice
-    periods loading, count
-    clause 5 "Laytime": allow 24 hours
-    clause 6 "Notice": start 6 hours after notice
-    clause 7 "Completion": stop at end of loading
-    clause 8 "Tally": excuse count
-    clause 20 "Demurrage": demurrage USD 18,000 per day
-    """
+  contract = contract_allowing("24 hours", ["periods count", `clause 8 "Tally": excuse count`])
   log = """
     event,from,to
     notice,2027-03-01 02:00,
@@ -443,50 +395,21 @@ test "an event can still be named count, and then there are no shares or seconds
 
 test "a share that can't be counted is refused with its line" with scenarios {
   share = each("1/7", "100%")
-  contract = """
-    moments notice
-    periods loading, swell
-    clause 5 "Laytime": allow 36 hours
-    clause 6 "Notice": start 6 hours after notice
-    clause 7 "Completion": stop at end of loading
-    clause 8 "Swell": count swell at {share}
-    clause 20 "Demurrage": demurrage USD 18,000 per day
-    """
+  contract = contract_allowing("36 hours", ["clause 8 \"Swell\": count swell at {share}"])
   log = """
     event,from,to
     notice,2027-03-01 02:00,
     loading,2027-03-01 10:00,2027-03-02 10:00
     """
-  with_files(contract, log, () => {
-    expect run_command("contract log") == CommandResult {
-      exit_code: 1,
-      stderr: "laytime: contract:6: {share} of a minute isn't a whole number of seconds from 1 to 59\n",
-    }
-  })
-}
-
-// Checks the statement with the option on either side of the files, and that without the option it
-// only lacks the table.
-fn expect_deductions(contract: Str, log: Str, above: Str, deductions: Str, below: Str) {
-  with_files(contract, log, () => {
-    expected = CommandResult { stdout: "{above}\n\n{deductions}\n\n{below}\n" }
-    expect run_command("--deductions contract log") == expected
-    expect run_command("contract log --deductions") == expected
-    expect run_command("contract log") == CommandResult { stdout: "{above}\n\n{below}\n" }
-  })
+  message = "contract:6: {share} of a minute isn't a whole number of seconds from 1 to 59"
+  expect_refusal(contract, log, message)
 }
 
 test "an excuse's deduction adds up its spells" with scenarios {
-  contract = """
-    moments notice
-    periods loading, rain, breakdown
-    clause 5 "Laytime": allow 36 hours
-    clause 6 "Notice": start 6 hours after notice
-    clause 7 "Completion": stop at end of loading
-    clause 8 "Weather": excuse rain until the allowance is spent
-    clause 9 "Breakdown": excuse breakdown
-    clause 20 "Demurrage": demurrage USD 18,000 per day
-    """
+  contract = contract_allowing("36 hours", [
+    `clause 8 "Weather": excuse rain until the allowance is spent`,
+    `clause 9 "Breakdown": excuse breakdown`,
+  ])
   log = """
     event,from,to
     notice,2027-03-01 02:00,
@@ -527,16 +450,10 @@ test "an excuse's deduction adds up its spells" with scenarios {
 }
 
 test "nothing is deducted off the clock, or once a clause has lapsed" with scenarios {
-  contract = """
-    moments notice
-    periods loading, rain, strike
-    clause 5 "Laytime": allow 10 hours
-    clause 6 "Notice": start 6 hours after notice
-    clause 7 "Completion": stop at end of loading
-    clause 8 "Weather": excuse rain until the allowance is spent
-    clause 9: excuse strike
-    clause 20 "Demurrage": demurrage USD 18,000 per day
-    """
+  contract = contract_allowing("10 hours", [
+    `clause 8 "Weather": excuse rain until the allowance is spent`,
+    "clause 9: excuse strike",
+  ])
   log = """
     event,from,to
     notice,2027-03-01 02:00,
@@ -575,17 +492,11 @@ test "nothing is deducted off the clock, or once a clause has lapsed" with scena
 }
 
 test "a count clause is cited with its share, and deducts the rest" with scenarios {
-  contract = """
-    moments notice
-    periods loading, crane-down, breakdown, storm
-    clause 5 "Laytime": allow 10 hours
-    clause 6 "Notice": start 6 hours after notice
-    clause 7 "Completion": stop at end of loading
-    clause 8 "Crane": count crane-down at 3/4
-    clause 9 "Breakdown": excuse breakdown
-    clause 10 "Storm": count storm at 50% once the allowance is spent
-    clause 20 "Demurrage": demurrage USD 18,000 per day
-    """
+  contract = contract_allowing("10 hours", [
+    `clause 8 "Crane": count crane-down at 3/4`,
+    `clause 9 "Breakdown": excuse breakdown`,
+    `clause 10 "Storm": count storm at 50% once the allowance is spent`,
+  ])
   log = """
     event,from,to
     notice,2027-03-01 02:00,
@@ -626,15 +537,7 @@ test "a count clause is cited with its share, and deducts the rest" with scenari
 }
 
 test "a minute cut short is no deduction, and its note follows the table" with scenarios {
-  contract = """
-    moments notice
-    periods loading, swell
-    clause 5 "Laytime": allow 10 hours
-    clause 6 "Notice": start 6 hours after notice
-    clause 7 "Completion": stop at end of loading
-    clause 8 "Swell": count swell at 50%
-    clause 20 "Demurrage": demurrage USD 18,000 per day
-    """
+  contract = contract_allowing("10 hours", [`clause 8 "Swell": count swell at 50%`])
   log = """
     event,from,to
     notice,2027-03-01 02:00,
@@ -670,15 +573,7 @@ test "a minute cut short is no deduction, and its note follows the table" with s
 }
 
 test "with nothing to deduct, the table has just its total" with scenarios {
-  contract = """
-    moments notice
-    periods loading
-    clause 5 "Laytime": allow 36 hours
-    clause 6 "Notice": start 6 hours after notice
-    clause 7 "Completion": stop at end of loading
-    clause 20 "Demurrage": demurrage USD 18,000 per day
-    clause 21 "Despatch": despatch USD 9,000 per day
-    """
+  contract = contract_allowing("36 hours", [`clause 21 "Despatch": despatch USD 9,000 per day`])
   log = """
     event,from,to
     notice,2027-03-01 02:00,
@@ -706,17 +601,11 @@ test "with nothing to deduct, the table has just its total" with scenarios {
 }
 
 test "a weekend's deduction is in hours" with scenarios {
-  contract = """
-    moments notice
-    periods loading, rain
-    clause 5 "Laytime": allow 72 hours
-    clause 6 "Notice": start 6 hours after notice
-    clause 7 "Completion": stop at end of loading
-    clause 8(a) "Weekends": excuse Saturday 12:00 to Monday 08:00 until the allowance is spent
-    clause 8(b) "Weather": excuse rain until the allowance is spent
-    clause 20 "Demurrage": demurrage USD 18,000 per day
-    clause 21 "Despatch": despatch USD 9,000 per day
-    """
+  contract = contract_allowing("72 hours", [
+    `clause 8(a) "Weekends": excuse Saturday 12:00 to Monday 08:00 until the allowance is spent`,
+    `clause 8(b) "Weather": excuse rain until the allowance is spent`,
+    `clause 21 "Despatch": despatch USD 9,000 per day`,
+  ])
   log = """
     event,from,to
     notice,2027-03-05 02:00,
@@ -750,17 +639,6 @@ test "a weekend's deduction is in hours" with scenarios {
   expect_deductions(contract, log, above, deductions, below)
 }
 
-fn rain_clauses_with(written: Str, instead: Str) -> Text {
-  rain_clauses.utf8_lossy().replace(written, instead)
-}
-
-fn expect_refusal(contract: [u8], log: [u8], message: Str) {
-  with_files(contract, log, () => {
-    expect run_command("contract log")
-      == CommandResult { exit_code: 1, stderr: "laytime: {message}\n" }
-  })
-}
-
 test "a time after several days is refused, with how to write each meaning" with scenarios {
   (days, on_last) = each(
     ("Monday to Friday", "Monday 00:00 to Friday 08:00"),
@@ -768,22 +646,15 @@ test "a time after several days is refused, with how to write each meaning" with
   )
 
   expect_refusal(
-    rain_clauses_with("6 hours after notice", "next {days} 08:00 from notice"),
+    rain_clauses.replace("6 hours after notice", "next {days} 08:00 from notice"),
     rain_log,
     "contract:7: a time after several days is ambiguous: write it like '{days} while 08:00' if "
       + "it's on each day, or like '{on_last}' if it's only on the last",
   )
 }
 
-const rain_title = "MV Straits Pioneer, loading at Singapore"
-
-// Checks the statement for a log under the first example's clauses.
-fn expect_rain_statement(log: Str, statement: Str) {
-  expect_statement(rain_clauses.utf8_lossy(), log, "{rain_title}\n\n{statement}")
-}
-
 test "a date that's a month early keeps its bill, and gets a note" with scenarios {
-  log = rain_log.utf8_lossy().replace("rain,2027-03-01 15:00", "rain,2027-02-01 15:00")
+  log = rain_log.replace("rain,2027-03-01 15:00", "rain,2027-02-01 15:00")
   statement = """
     From                  To                    Length  Counted  Total  Verdict      Clause
     Mon 2027-02-01 15:00  Mon 2027-03-01 08:00  665:00        -         not started  6 Notice
@@ -810,7 +681,7 @@ test "a date that's a month early keeps its bill, and gets a note" with scenario
 }
 
 test "a log of exactly 21 days gets no note" with scenarios {
-  log = rain_log.utf8_lossy() + "rain,2027-02-10 09:45,2027-02-10 11:00,\n"
+  log = rain_log + "rain,2027-02-10 09:45,2027-02-10 11:00,\n"
   statement = """
     From                  To                    Length  Counted  Total  Verdict      Clause
     Wed 2027-02-10 09:45  Mon 2027-03-01 08:00  454:15        -         not started  6 Notice
@@ -838,16 +709,17 @@ test "a log of exactly 21 days gets no note" with scenarios {
 }
 
 test "a clock that runs for months gets no note, since only logged times matter" with scenarios {
-  contract = rain_clauses_with("6 hours after notice", "2027-01-01 00:00")
+  contract = rain_clauses
+    .replace("6 hours after notice", "2027-01-01 00:00")
     .replace("end of loading", "2027-06-01 00:00")
-  with_files(contract, each(rain_log.utf8_lossy(), "event,from,to\n"), () => {
+  with_files(contract, each(rain_log, "event,from,to\n"), () => {
     result = run_command("contract log")
     expect result.exit_code == 0 and not result.stdout.contains("Note:")
   })
 }
 
 test "a row that's lost to two stray quotes keeps its bill, and gets a note" with scenarios {
-  log = rain_log.utf8_lossy()
+  log = rain_log
     + "rain,2027-03-02 01:00,2027-03-02 02:00,\"heavy\n"
     + "rain,2027-03-02 0300,2027-03-02 04:00,swell 6\"\n"
   statement = """
@@ -882,15 +754,15 @@ test "a row that's lost to two stray quotes keeps its bill, and gets a note" wit
 
     The charterer owes USD 4,687.50 in demurrage, for 6:15 at USD 18,000.00 per day (clause 10).
     """
-  with_files(rain_clauses, log, () => {
-    expect run_command("--deductions contract log")
-      == CommandResult { stdout: "{rain_title}\n\n{statement}\n" }
-  })
+  expect_rain_statement(log, statement, options: "--deductions")
 }
 
 test "'lasting' before 'while' is refused, and asked for parentheses" with scenarios {
   expect_refusal(
-    rain_clauses_with("excuse rain", "excuse rain lasting at least 2 hours while 08:00 to 16:00"),
+    rain_clauses.replace(
+      "excuse rain",
+      "excuse rain lasting at least 2 hours while 08:00 to 16:00",
+    ),
     rain_log,
     "contract:9: use parentheses to show how much 'lasting' covers",
   )
@@ -898,18 +770,16 @@ test "'lasting' before 'while' is refused, and asked for parentheses" with scena
 
 test "a time on each day, a measured part of the rain and a day's own range are read"
     with scenarios {
-  contract = """
-    moments notice
-    periods loading, rain, breakdown
-    clause 5 "Laytime": allow 36 hours
-    clause 6 "Notice": start next Monday to Friday while 08:00 from notice
-    clause 7 "Completion": stop at end of loading
-    clause 8 "Weather": excuse (rain while 08:00 to 16:00) lasting at least 2 hours until the allowance is spent
-    clause 9 "Breakdown": excuse breakdown
-    clause 10 "Demurrage": demurrage USD 18,000 per day
-    clause 11 "Despatch": despatch USD 9,000 per day
-    clause 12 "Weekends": excuse 2027-03-02 or Saturday 12:00 to Monday 09:00
-    """
+  contract = contract_allowing(
+    "36 hours",
+    [
+      `clause 8 "Weather": excuse (rain while 08:00 to 16:00) lasting at least 2 hours until the allowance is spent`,
+      `clause 9 "Breakdown": excuse breakdown`,
+      `clause 11 "Despatch": despatch USD 9,000 per day`,
+      `clause 12 "Weekends": excuse 2027-03-02 or Saturday 12:00 to Monday 09:00`,
+    ],
+    start: "next Monday to Friday while 08:00 from notice",
+  )
   statement = """
     From                  To                    Length  Counted  Total  Verdict      Clause
     Mon 2027-03-01 02:00  Mon 2027-03-01 08:00    6:00        -         not started  6 Notice
@@ -930,7 +800,7 @@ test "a time on each day, a measured part of the rain and a day's own range are 
 
     The owner owes USD 5,906.25 in despatch, for 15:45 at USD 9,000.00 per day (clause 11).
     """
-  expect_statement(contract, rain_log.utf8_lossy(), statement)
+  expect_statement(contract, rain_log, statement)
 }
 
 test "a remark of two lines is read when a time follows it" with scenarios {
