@@ -10,6 +10,17 @@ const rain_log_bytes: [u8] = embed "../../examples/rain.csv"
 pub const rain_clauses: Text = rain_clauses_bytes.utf8_lossy()
 pub const rain_log: Text = rain_log_bytes.utf8_lossy()
 
+// Each rate has its own currency and unit, and the clock runs from 08:00 to the end of loading.
+pub const mixed_rates = """
+  moments notice
+  periods loading
+  clause 1: allow 10 hours
+  clause 2: start at notice
+  clause 3: stop at end of loading
+  clause 4: demurrage SGD 1,250.50 per hour
+  clause 5: despatch eur 3 per minute
+  """
+
 // Returns the contract that most cases share, with a case's own clauses from line 6 on.
 pub fn contract_allowing(
   allowance: Str,
