@@ -1,6 +1,8 @@
 // What's owed, and the bills that can't be worked out.
 import server/scenarios { run_command }
-import ./helpers { expect_refusal, mixed_rates, rain_clauses, with_files }
+import ./helpers {
+  contract_allowing, expect_refusal, expect_statement, mixed_rates, rain_clauses, with_files,
+}
 
 test "a quick ship earns despatch, and one that's just on time pays nothing" with scenarios {
   (end, owed) = each(
@@ -55,5 +57,37 @@ test "an amount that's too large is blamed on the contract" with scenarios {
     mixed_rates.replace("1,250.50", "9,000,000,000,000,000"),
     "event,from,to\nnotice,2027-03-01 08:00,\nloading,2027-03-01 09:00,2027-03-03 09:00\n",
     "contract: the amount owed is too large",
+  )
+}
+
+test "a ship that finishes before the clock starts saves its whole allowance" with scenarios {
+  contract = contract_allowing("36 hours", [`clause 21 "Despatch": despatch SGD 375.25 per hour`])
+  log = """
+    event,from,to
+    notice,2027-03-01 02:00,
+    loading,2027-03-01 03:00,2027-03-01 07:00
+    """
+  statement = """
+    From                  To                    Length  Counted  Total  Verdict      Clause
+    Mon 2027-03-01 02:00  Mon 2027-03-01 07:00    5:00        -         not started  6 Notice
+
+    Clock starts  Mon 2027-03-01 08:00  6 Notice
+    Clock stops   Mon 2027-03-01 07:00  7 Completion
+    Time allowed  36:00 (1d 12h 00m)    5 Laytime
+    Time counted  0:00 (0d 00h 00m)
+    Time saved    36:00 (1d 12h 00m)
+
+    Note: the clock stops before it's due to start, so no time counts.
+
+    The owner owes SGD 13,509.00 in despatch, for 36:00 at SGD 375.25 per hour (clause 21).
+    """
+  expect_statement(contract, log, statement)
+}
+
+test "a clock that never stops is blamed on the contract" with scenarios {
+  expect_refusal(
+    contract_allowing("36 hours", []),
+    "event,from,to\nnotice,2027-03-01 02:00,\n",
+    "contract:5: the clock never stops: clause 7 doesn't apply, because the log has no 'loading'",
   )
 }

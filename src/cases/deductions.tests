@@ -235,3 +235,54 @@ test "a weekend's deduction is in hours" with scenarios {
     """
   expect_deductions(contract, log, above, deductions, below)
 }
+
+test "an overlap goes to the lowest share, and of equal ones to the first written" with scenarios {
+  contract = contract_allowing("10 hours", [
+    `clause 8 "Crane": count crane-down at 3/4`,
+    `clause 9 "Swell": count swell at 1/2`,
+    `clause 10 "Shifting": count shifting at 50%`,
+    `clause 11 "Weather": excuse rain`,
+  ])
+  log = """
+    event,from,to
+    notice,2027-03-01 02:00,
+    loading,2027-03-01 08:00,2027-03-01 23:00
+    crane-down,2027-03-01 09:00,2027-03-01 12:00
+    shifting,2027-03-01 10:00,2027-03-01 13:00
+    swell,2027-03-01 11:00,2027-03-01 15:00
+    rain,2027-03-01 14:00,2027-03-01 16:00
+    """
+  above = """
+    From                  To                    Length  Share  Counted     Total  Verdict      Clause
+    Mon 2027-03-01 02:00  Mon 2027-03-01 08:00    6:00      -        -            not started  6 Notice
+    Mon 2027-03-01 08:00  Mon 2027-03-01 09:00    1:00   100%  1:00:00   1:00:00  laytime      5 Laytime
+    Mon 2027-03-01 09:00  Mon 2027-03-01 10:00    1:00    3/4  0:45:00   1:45:00  laytime      5 Laytime; 8 Crane (3/4)
+    Mon 2027-03-01 10:00  Mon 2027-03-01 11:00    1:00    50%  0:30:00   2:15:00  laytime      5 Laytime; 8 Crane (3/4); 10 Shifting (50%)
+    Mon 2027-03-01 11:00  Mon 2027-03-01 12:00    1:00    1/2  0:30:00   2:45:00  laytime      5 Laytime; 8 Crane (3/4); 9 Swell (1/2); 10 Shifting (50%)
+    Mon 2027-03-01 12:00  Mon 2027-03-01 13:00    1:00    1/2  0:30:00   3:15:00  laytime      5 Laytime; 9 Swell (1/2); 10 Shifting (50%)
+    Mon 2027-03-01 13:00  Mon 2027-03-01 14:00    1:00    1/2  0:30:00   3:45:00  laytime      5 Laytime; 9 Swell (1/2)
+    Mon 2027-03-01 14:00  Mon 2027-03-01 15:00    1:00      -        -            excused      9 Swell (1/2); 11 Weather
+    Mon 2027-03-01 15:00  Mon 2027-03-01 16:00    1:00      -        -            excused      11 Weather
+    Mon 2027-03-01 16:00  Mon 2027-03-01 22:15    6:15   100%  6:15:00  10:00:00  laytime      5 Laytime
+    Mon 2027-03-01 22:15  Mon 2027-03-01 23:00    0:45   100%  0:45:00  10:45:00  demurrage    20 Demurrage
+
+    Clock starts     Mon 2027-03-01 08:00       6 Notice
+    Allowance spent  Mon 2027-03-01 22:15
+    Clock stops      Mon 2027-03-01 23:00       7 Completion
+    Time allowed     10:00:00 (0d 10h 00m 00s)  5 Laytime
+    Time counted     10:45:00 (0d 10h 45m 00s)
+    Time over        0:45:00 (0d 00h 45m 00s)
+    """
+  deductions = """
+    Clause             Deducted
+    8 Crane (3/4)       0:15:00
+    9 Swell (1/2)       1:30:00
+    10 Shifting (50%)   0:30:00
+    11 Weather          2:00:00
+    Total deducted      4:15:00
+    """
+  below = """
+    The charterer owes USD 562.50 in demurrage, for 0:45:00 at USD 18,000.00 per day (clause 20).
+    """
+  expect_deductions(contract, log, above, deductions, below)
+}

@@ -61,3 +61,56 @@ test "a time on each day, a measured part of the rain and a day's own range are 
     """
   expect_statement(contract, rain_log, statement)
 }
+
+test "a holiday's margins are excused unless used, and rows that touch are one spell"
+    with scenarios {
+  contract = contract_allowing("24 hours", [
+    "define holiday = 2027-03-10",
+    `clause 8 "Holidays": excuse holiday or 7 hours before holiday or 8 hours after holiday`,
+    "  unless loading",
+    `clause 9 "Shifting": excuse first 2 hours of each shifting`,
+  ])
+  log = """
+    event,from,to
+    notice,2027-03-09 01:00,
+    shifting,2027-03-09 06:00,2027-03-09 07:30
+    shifting,2027-03-09 07:30,2027-03-09 09:00
+    loading,2027-03-09 09:00,2027-03-09 19:00
+    loading,2027-03-11 06:00,2027-03-12 00:00
+    """
+  statement = """
+    From                  To                    Length  Counted  Total  Verdict      Clause
+    Tue 2027-03-09 01:00  Tue 2027-03-09 07:00    6:00        -         not started  6 Notice
+    Tue 2027-03-09 07:00  Tue 2027-03-09 08:00    1:00        -         excused      9 Shifting
+    Tue 2027-03-09 08:00  Tue 2027-03-09 19:00   11:00    11:00  11:00  laytime      5 Laytime
+    Tue 2027-03-09 19:00  Thu 2027-03-11 06:00   35:00        -         excused      8 Holidays
+    Thu 2027-03-11 06:00  Thu 2027-03-11 19:00   13:00    13:00  24:00  laytime      5 Laytime
+    Thu 2027-03-11 19:00  Fri 2027-03-12 00:00    5:00     5:00  29:00  demurrage    20 Demurrage
+
+    Clock starts     Tue 2027-03-09 07:00  6 Notice
+    Allowance spent  Thu 2027-03-11 19:00
+    Clock stops      Fri 2027-03-12 00:00  7 Completion
+    Time allowed     24:00 (1d 00h 00m)    5 Laytime
+    Time counted     29:00 (1d 05h 00m)
+    Time over        5:00 (0d 05h 00m)
+
+    The charterer owes USD 3,750.00 in demurrage, for 5:00 at USD 18,000.00 per day (clause 20).
+    """
+  expect_statement(contract, log, statement)
+}
+
+test "a time after several dates is refused with the line of the last" with scenarios {
+  contract = contract_allowing("36 hours", [
+    `clause 8 "Holidays": excuse 2027-03-01 to 2027-03-02`,
+    "  or 2027-03-03 08:00",
+  ])
+  log = """
+    event,from,to
+    notice,2027-03-01 02:00,
+    loading,2027-03-01 10:30,2027-03-03 09:45
+    """
+  message = "contract:7: a time after several days is ambiguous: write it like "
+    + "'Monday or Thursday while 08:00' if it's on each day, or like "
+    + "'Monday or (Thursday 08:00)' if it's only on the last"
+  expect_refusal(contract, log, message)
+}
