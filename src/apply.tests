@@ -1,15 +1,7 @@
-import ./parser { basic }
-
-// Under the basic contract, the clock runs for 12 hours, from 08:00 to 20:00.
-const one_day = """
-  event,from,to
-  notice,2027-02-04 02:00,
-  loading,2027-02-04 09:00,2027-02-04 20:00
-  """
+import ./samples { Sample, one_day }
 
 fn run(clauses: Str, rows: Str) -> Outcome {
-  contract = parser.parse("{basic}\n{clauses}")
-  apply(contract, port_log.parse("{one_day}\n{rows}", contract.events))
+  Sample { clauses, rows: "{one_day}\n{rows}" }.outcome()
 }
 
 fn hours_counted(clauses: Str, rows: Str) -> Text {
@@ -61,9 +53,7 @@ test "a clause whose event wasn't logged is passed over, and reported" {
 }
 
 test "there's no bill if the clock never stops" {
-  contract = parser.parse(basic)
-  log = port_log.parse("event,from,to\nnotice,2027-02-04 02:00,", contract.events)
-  expect apply(contract, log) fails Mistake {
+  expect Sample { rows: "notice,2027-02-04 02:00," }.outcome() fails Mistake {
     line: 5,
     message: "the clock never stops: clause 3 doesn't apply, because the log has no 'loading'",
   }

@@ -1,25 +1,15 @@
-import ./apply
-import ./parser
-import ./port_log
+import ./samples { Sample, one_day }
 
-// The clock runs from 08:00 to 20:00. It rains from 09:00 to 12:00, with swell from 11:00 to 13:00.
+const weather = """
+  rain,2027-02-04 09:00,2027-02-04 12:00
+  swell,2027-02-04 11:00,2027-02-04 13:00
+  """
+
+// Returns what each rule takes off, in that weather, while the clock runs from 08:00 to 20:00.
 fn seconds_off(allowance: Str, rules: [Str]) -> List<Seconds> {
-  var text = """
-    periods rain, swell
-    clause A: allow {allowance}
-    clause B: start at 2027-03-01 08:00
-    clause C: stop at 2027-03-01 20:00
-    clause D: demurrage USD 1 per day
-    """
-  for at, rule in rules { text.add("\nclause {at}: {rule}") }
-  log = """
-    event,from,to
-    rain,2027-03-01 09:00,2027-03-01 12:00
-    swell,2027-03-01 11:00,2027-03-01 13:00
-    """
-  parsed = parser.parse(text)
-  outcome = apply.apply(parsed, port_log.parse(log, parsed.events))
-  by_clause(parsed.exceptions, outcome.sheet.stretches)
+  var sample = Sample { allowance, clauses: "periods swell", rows: "{one_day}\n{weather}" }
+  for at, rule in rules { sample.clauses.add("\nclause {5 + at}: {rule}") }
+  by_clause(sample.contract().exceptions, sample.outcome().sheet.stretches)
 }
 
 const hour = 3600

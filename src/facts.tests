@@ -1,9 +1,9 @@
-import ./parser { basic, complaint_about }
+import ./parser { complaint_about }
+import ./samples { Sample }
 
 // Lists when a condition holds in the week that begins on Monday 2027-02-01.
 fn spells(condition: Str, rows: Str = "") -> Text {
-  contract = parser.parse("{basic}\nclause 5: excuse {condition}")
-  log = port_log.parse("event,from,to\n{rows}", contract.events)
+  (contract, log) = Sample { clauses: "clause 5: excuse {condition}", rows }.read()
   from = calendar.parse_date("2027-02-01") else panic("that's a date")
   window = Span { from, to: from + calendar.week }
   periods = Facts { definitions: contract.definitions, log }.periods(
@@ -16,9 +16,8 @@ fn spells(condition: Str, rows: Str = "") -> Text {
 fn day_and_time(at: Minute) -> Text { calendar.format(at).trim_prefix("2027-02-") }
 
 fn time_of(time: Str, rows: Str = "") -> Text {
-  contract = parser.parse("{basic}\nclause 5: stop at {time}")
-  log = port_log.parse("event,from,to\n{rows}", contract.events)
-  day_and_time(Facts { definitions: contract.definitions, log }.minute(contract.stops[1].rule))
+  (contract, log) = Sample { stop: "at {time}", rows }.read()
+  day_and_time(Facts { definitions: contract.definitions, log }.minute(contract.stops[0].rule))
 }
 
 expect spells("Sundays") == "07 00:00 to 08 00:00"

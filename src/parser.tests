@@ -1,14 +1,5 @@
 import ./contract { Condition }
-
-// The least that a contract can say. It has six lines.
-pub const basic = """
-  moments notice
-  periods loading, rain
-  clause 1: allow 10 hours
-  clause 2: start 6 hours after notice
-  clause 3: stop at end of loading
-  clause 4: demurrage USD 2,400 per day
-  """
+import ./samples { Sample, basic }
 
 test "each kind of clause is read" {
   contract = parse("""
@@ -176,7 +167,7 @@ test "a contract can't leave out a clause that the bill needs" {
     and message.starts_with("the contract needs")
 }
 
-fn allowance_of(text: Str) -> Length { parse(basic.replace("10 hours", text)).allowance.rule }
+fn allowance_of(text: Str) -> Length { Sample { allowance: text }.contract().allowance.rule }
 
 expect allowance_of("30,000 tonnes at 10,000 tonnes per day") == 4320
 expect allowance_of("30,000 tonnes at 7,000 per day") == 6171  // It's 6171.43 minutes.

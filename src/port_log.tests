@@ -1,5 +1,5 @@
 import ./apply
-import ./parser
+import ./samples { Sample }
 import ./statement
 
 fn read(text: Str) -> PortLog {
@@ -216,17 +216,8 @@ test "the times outside a remark make no difference to whether it's refused" (li
   expect verdicts.size == 1
 }
 
-const fixed_clock = """
-  moments notice
-  periods heavy-rain
-  clause 1: allow 1 hour
-  clause 2: start at 1970-01-01 00:00
-  clause 3: stop at 1970-01-01 03:00
-  clause 4: demurrage USD 1 per minute
-  """
-
 fn printed_notes(log: PortLog) -> List<Text> {
-  contract = parser.parse(fixed_clock)
+  contract = Sample { start: "1970-01-01 00:00", stop: "1970-01-01 03:00" }.contract()
   printed = statement.as_text(contract, log, apply.apply(contract, log))
   printed.lines().filter(line => line.starts_with("Note:")).map(line => "{line}")
 }
