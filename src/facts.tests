@@ -1,8 +1,7 @@
-import ./parser { complaint_about }
 import ./samples { Sample }
 
 // Lists when a condition holds in the week that begins on Monday 2027-02-01.
-fn spells(condition: Str, rows: Str = "") -> Text {
+pub fn spells(condition: Str, rows: Str = "") -> Text {
   (contract, log) = Sample { clauses: "clause 5: excuse {condition}", rows }.read()
   from = calendar.parse_date("2027-02-01") else panic("that's a date")
   window = Span { from, to: from + calendar.week }
@@ -15,43 +14,10 @@ fn spells(condition: Str, rows: Str = "") -> Text {
 
 fn day_and_time(at: Minute) -> Text { calendar.format(at).trim_prefix("2027-02-") }
 
-fn time_of(time: Str, rows: Str = "") -> Text {
+pub fn time_of(time: Str, rows: Str = "") -> Text {
   (contract, log) = Sample { stop: "at {time}", rows }.read()
   day_and_time(Facts { definitions: contract.definitions, log }.minute(contract.stops[0].rule))
 }
-
-expect spells("Sundays") == "07 00:00 to 08 00:00"
-expect spells("Tuesday to Thursday") == "02 00:00 to 05 00:00"
-expect spells("Tuesday to Monday") == "01 00:00 to 08 00:00"
-expect spells("Saturday 12:00 to Monday 08:00") == "01 00:00 to 01 08:00, 06 12:00 to 08 00:00"
-expect spells("Friday 17:00 to Saturday") == "05 17:00 to 07 00:00"
-expect spells("Friday 17:00") == "05 17:00 to 05 17:01"
-expect spells("22:00 to 06:00 while Tuesday") == "02 00:00 to 02 06:00, 02 22:00 to 03 00:00"
-expect spells("00:00 to 24:00") == "01 00:00 to 08 00:00"
-expect spells("13:00 while Tuesday") == "02 13:00 to 02 13:01"
-
-expect spells("2027-02-02 or 2027-02-05 to 2027-02-06")
-  == "02 00:00 to 03 00:00, 05 00:00 to 07 00:00"
-
-expect spells("2027-01-30 12:00 to 2027-02-01 08:00") == "01 00:00 to 01 08:00"
-expect spells("2026-02-02") == ""
-expect time_of("2 hours after 2027-02-03 23:00") == "04 01:00"
-
-expect complaint_about("periods sunday") == "'sunday' is a keyword, and can't be a name"
-
-expect complaint_about("clause 5: excuse 2027-02-30")
-  == "expected a date, such as 2027-02-04, but found '2027-02-30'"
-
-expect complaint_about("clause 5: excuse 2027-02-06 to 2027-02-05")
-  == "these dates have to end after they begin"
-
-expect complaint_about("clause 5: excuse 9999-12-31") == "the calendar ends at 9999-12-31 23:59"
-
-expect complaint_about("clause 5: excuse Friday 17:00 to 20:00")
-  == "expected a day of the week, but found '20:00'"
-
-expect complaint_about("clause 5: excuse 17:00 to 25:00")
-  == "expected a time of day, such as 08:00, but found '25:00'"
 
 // The first two rows touch, and so are one spell.
 const showers = """

@@ -9,7 +9,7 @@ fn names() -> Names {
   }
 }
 
-fn condition_in(text: Str) -> Condition {
+pub fn condition_in(text: Str) -> Condition {
   var words = Words.new(text)
   condition = names().condition(edit words)
   expect words.is_at_end()
@@ -94,43 +94,6 @@ expect condition_in("(rain lasting at least 1 hour) while loading")
 
 expect condition_in("rain lasting at least 1 hour unless loading")
   == condition_in("(rain lasting at least 1 hour) unless loading")
-
-test "a day with a time, straight after a day with none, is refused with its own line" {
-  (first, last) = (each("Monday", "2027-03-01"), each("Fridays", "2027-03-05"))
-  before = each("", "rain or", "rain unless", "{first} 06:00 or", "{first} 06:00 to {first} or")
-  days = each("{first} or", "{first} to {first} or", "{first} 06:00 to {first} or")
-  expect condition_in("{before} {days}\n{last} 08:00\nor snow") fails Mistake(mistake)
-    and mistake.line == 2
-    and mistake.message.starts_with("a time after several days")
-}
-
-test "so is a range that gives only its last day a time" {
-  (first, last) = each(("Monday", "Friday"), ("2027-03-01", "2027-03-05"))
-  before = each("", "not", "rain while", "Sunday or", "first 2 hours of each")
-  time = each("00:00", "8:00", "24:00")
-  expect condition_in("{before} {first} to\n{last} {time}\nunless snow") fails Mistake(mistake)
-    and mistake.line == 2
-    and mistake.message.starts_with("a time after several days")
-}
-
-test "a time that can only belong to one day is allowed after 'or'" {
-  (first, second) = each(
-    ("Sunday", "Saturday 12:00 to Monday 08:00"),
-    ("Sunday", "Saturday 12:00 to Monday"),
-    ("Monday to Friday", "2027-03-06 12:00 to 2027-03-08 08:00"),
-    ("Monday 06:00", "Thursday 08:00"),
-    ("Monday 00:00 to Tuesday 06:00", "Thursday 08:00"),
-    ("Monday", "(Thursday 08:00)"),
-    ("(Monday)", "Thursday 08:00"),
-    ("Monday", "08:00"),
-    ("rain", "Thursday 08:00"),
-    ("not Monday", "not Thursday 08:00"),
-  )
-
-  expect condition_in("{first} or {second}") == :any_of([condition_in(first), condition_in(second)])
-}
-
-expect condition_in("Monday or rain or Thursday 08:00") succeeds
 
 // What someone means by a condition, before they write it.
 type Meant =
