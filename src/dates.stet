@@ -56,14 +56,14 @@ fn day_range(edit words: Words, read_day: fn(edit Words) -> Int fails Mistake) -
   from = first_day + (first_time else 0)
   if not words.eat("to") {
     if first_time is not none { return (from, from + 1) }
-    words.look_ahead(refuse_time_after_or)
+    refuse_time_after_or(words)
     return (from, from + day)
   }
 
   line = words.line()
   last_day = read_day(edit words)
   if not is_time_next(words) {
-    words.look_ahead(refuse_time_after_or)
+    refuse_time_after_or(words)
     return (from, last_day + day)
   }
 
@@ -76,7 +76,8 @@ fn day_range(edit words: Words, read_day: fn(edit Words) -> Int fails Mistake) -
 }
 
 // After a day with no time, `or DAY TIME` is only clear if it begins a range.
-fn refuse_time_after_or(edit ahead: Words) {
+fn refuse_time_after_or(words: Words) {
+  var ahead = copy words
   if not ahead.eat("or") { return }
 
   line = ahead.line()

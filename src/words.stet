@@ -14,13 +14,25 @@ const figure_bytes = ascii_set("0123456789-:.,")
 // Three places are enough for tonnes, which are weighed to the kilogram.
 pub type Number = Decimal(3)
 
-pub type Words { input: scan.Scanner, lines: scan.LineIndex }
+// To look ahead, or to keep a place for a later mistake, make a copy. Copies share `line_starts`,
+// so one costs no more in a long contract.
+pub type Words { input: scan.Scanner, line_starts: Frozen<List<Int>> }
 
 pub fn Words.new(text: Str) -> Words {
   var input = scan.new(text, scan.Comments { line: "#" })
   _ = input.eat("\u{feff}")  // Notepad may begin a file with a byte-order mark.
   _ = input.skip_to_token()
-  Words { input, lines: scan.LineIndex.new(text) }
+  Words { input, line_starts: Frozen.of(line_starts_in(text)) }
+}
+
+fn line_starts_in(text: Str) -> List<Int> {
+  var starts = List<Int>(), offset = 0
+  for line in text.split('\n') {
+    starts.push(offset)
+    offset += line.size + 1
+  }
+
+  starts
 }
 
 // The spelling by which names are compared, so that "Hoses off" in a log is the event hoses-off.
@@ -31,20 +43,15 @@ pub fn name_key(name: Str) -> Text {
 pub fn Words.is_at_end(self) -> Bool { @input.is_at_end() }
 
 // The line of what comes next.
-pub fn Words.line(self) -> Int { @lines.line_at(@input.offset()) }
+pub fn Words.line(self) -> Int {
+  @line_starts.partition_point(start => start <= @input.offset())
+}
 
 pub fn Words.mistake(self, take message: Text) -> Mistake { Mistake { line: @line(), message } }
 
 pub fn Words.expected(self, what: Str) -> Mistake {
   found = if @input.rest.words().first() is some(word) { "'{word}'" } else { "the end of the file" }
   @mistake("expected {what}, but found {found}")
-}
-
-// Lets `look` read on, and then goes back. Unlike a copy, this costs no more in a long contract.
-pub fn Words.look_ahead(edit self, look: fn(edit Words) fails Mistake) {
-  start = copy @input
-  look(edit self)
-  @input = start
 }
 
 fn Words.peek(self, bytes: AsciiSet) -> Str { @input.rest[..@input.rest.skip(0, bytes)] }

@@ -57,3 +57,15 @@ test "a title has to end on its line" {
   var words = Words.new("\"Notice\n\n\"")
   expect words.quoted() fails Mistake { line: 1, .. }
 }
+
+test "a copy reads on without moving the original, and each knows its own line" {
+  words = Words.new("one two\n\nthree\n")
+  var ahead = copy words, lines = List<Int>()
+  for word in ["one", "two", "three"] {
+    lines.push(ahead.line())
+    ahead.insist_on(word)
+  }
+
+  expect lines == [1, 1, 3] and ahead.line() == 4
+  expect words.peek_word() == "one" and words.line() == 1
+}
