@@ -13,15 +13,25 @@ pub fn weekday_number(word: Str) -> Size? {
   calendar.weekdays.find_where(name => name.equals_no_case_ascii(word.trim_suffix("s")))
 }
 
+type DayKind = weekday | date
+
+// A day as it's written, with its time if it has one.
+type Day { line: Int, midnight: Int, time: TimeOfDay? }
+
+// DAY [TIME] [to DAY [TIME]], where both days are of one kind.
+type DayRange { first: Day, last: Day? }
+
 // Reads a calendar condition, if one is next.
 pub fn condition(edit words: Words) -> Condition? {
-  if is_weekday_next(words) { return weekly(edit words) }
-  if is_date_next(words) { return :between(dates(edit words)) }
+  if next_day_kind(words) is some(kind) { return days(edit words, kind) }
   if is_time_next(words) { return daily(edit words) }
   none
 }
 
-fn is_weekday_next(words: Words) -> Bool { weekday_number(words.peek_word()) is not none }
+fn next_day_kind(words: Words) -> DayKind? {
+  if weekday_number(words.peek_word()) is not none { return :weekday }
+  if is_date_next(words) { :date } else { none }
+}
 
 pub fn is_date_next(words: Words) -> Bool { words.peek_figure().count("-") == 2 }
 
@@ -47,53 +57,60 @@ fn weekday(edit words: Words) -> Int {
   first_monday + number * day
 }
 
-// Reads DAY [TIME] [to DAY [TIME]]. A day with no time is taken whole, at either end, and a single
-// day with a time is that one minute. A time can't come straight after two days, since it could be
-// meant for both.
-fn day_range(edit words: Words, read_day: fn(edit Words) -> Int fails Mistake) -> (Int, Int) {
-  first_day = read_day(edit words)
-  first_time: TimeOfDay? = if is_time_next(words) { time_of_day(edit words) } else { none }
-  from = first_day + (first_time else 0)
-  if not words.eat("to") {
-    if first_time is not none { return (from, from + 1) }
-    refuse_time_after_or(words)
-    return (from, from + day)
-  }
-
+fn read_day(edit words: Words, kind: DayKind) -> Day {
   line = words.line()
-  last_day = read_day(edit words)
-  if not is_time_next(words) {
-    refuse_time_after_or(words)
-    return (from, last_day + day)
+  midnight: Int = match kind {
+    :weekday => weekday(edit words)
+    :date => date(edit words)
   }
 
-  to = last_day + time_of_day(edit words)
-  if first_time is none {
-    fail time_after_days(line, "Monday to Friday while 08:00", "Monday 00:00 to Friday 08:00")
-  }
-
-  (from, to)
+  time: TimeOfDay? = if is_time_next(words) { time_of_day(edit words) } else { none }
+  Day { line, midnight, time }
 }
 
-// After a day with no time, `or DAY TIME` is only clear if it begins a range.
-fn refuse_time_after_or(words: Words) {
+fn day_range(edit words: Words, kind: DayKind) -> DayRange {
+  first = read_day(edit words, kind)
+  last: Day? = if words.eat("to") { read_day(edit words, kind) } else { none }
+  DayRange { first, last }
+}
+
+fn DayRange.from(self) -> Int { @first.midnight + (@first.time else 0) }
+
+// A day with no time is taken whole, and a single day with a time is that one minute.
+fn DayRange.to(self) -> Int {
+  if @last is some(last) { return last.midnight + (last.time else day) }
+  @from() + if @first.time is none { day } else { 1 }
+}
+
+fn days(edit words: Words, kind: DayKind) -> Condition {
+  range = day_range(edit words, kind)
+  refuse_time_after_days(range, words)
+  match kind {
+    :weekday => repeating(week, range.from(), range.to())
+    :date => :between(dated_span(range))
+  }
+}
+
+// A day with a time can't come straight after one with none, since the time could be meant for
+// both.
+fn refuse_time_after_days(range: DayRange, rest: Words) {
+  last = range.last else range.first
+  if range.first.time is none and last.time is not none {
+    fail time_after_days(last.line, "Monday to Friday while 08:00", "Monday 00:00 to Friday 08:00")
+  }
+
+  if last.time is none and lone_day_after_or(rest) is some(next) and next.time is not none {
+    fail time_after_days(next.line, "Monday or Thursday while 08:00", "Monday or (Thursday 08:00)")
+  }
+}
+
+// Returns the day that an `or` brings next, unless it begins a range. This looks ahead so that the
+// refusal comes before any other of that `or`, as in `not Monday or Thursday 08:00`.
+fn lone_day_after_or(words: Words) -> Day? {
   var ahead = copy words
-  if not ahead.eat("or") { return }
-
-  line = ahead.line()
-  if is_weekday_next(ahead) {
-    _ = weekday(edit ahead)
-  } else if is_date_next(ahead) {
-    _ = date(edit ahead)
-  } else {
-    return
-  }
-
-  if not is_time_next(ahead) { return }
-  _ = time_of_day(edit ahead)
-  if ahead.peek_word() != "to" {
-    fail time_after_days(line, "Monday or Thursday while 08:00", "Monday or (Thursday 08:00)")
-  }
+  if not ahead.eat("or") { return none }
+  next = read_day(edit ahead, try next_day_kind(ahead))
+  if ahead.peek_word() == "to" { none } else { next }
 }
 
 fn time_after_days(line: Int, on_each: Str, on_last: Str) -> Mistake {
@@ -106,9 +123,8 @@ fn on_calendar(minute: Int, line: Int) -> Minute {
   Minute.of(minute) else fail Mistake { line, message: "the calendar ends at 9999-12-31 23:59" }
 }
 
-fn dates(edit words: Words) -> Span {
-  line = words.line()
-  (from, to) = day_range(edit words, date)
+fn dated_span(range: DayRange) -> Span {
+  (from, to, line) = (range.from(), range.to(), range.first.line)
   if to <= from {
     fail Mistake { line, message: "these dates have to end after they begin" }
   }
@@ -121,11 +137,6 @@ pub fn date_and_time(edit words: Words) -> Minute {
   line = words.line()
   start = date(edit words)
   on_calendar(start + time_of_day(edit words), line)
-}
-
-fn weekly(edit words: Words) -> Condition {
-  (from, to) = day_range(edit words, weekday)
-  repeating(week, from, to)
 }
 
 fn daily(edit words: Words) -> Condition {

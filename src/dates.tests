@@ -72,3 +72,14 @@ test "a time that can only belong to one day is allowed after 'or'" {
 }
 
 expect condition_in("Monday or rain or Thursday 08:00") succeeds
+
+test "a time after several days is the mistake that's reported, where a phrase has another too" {
+  text = each(
+    "not Monday or Thursday 08:00",
+    "rain while Monday or Thursday 08:00",
+    "2027-03-05 to 2027-03-01 or 2027-03-08 08:00",
+    "2027-03-05 to 2027-03-01 08:00",
+  )
+
+  expect complaint_about("clause 5: excuse {text}").starts_with("a time after several days")
+}
