@@ -51,18 +51,15 @@ fn Names.event(self, edit words: Words, what: Str) -> Text {
   name
 }
 
-// What comes just before a run of alternatives.
-type Joint = opening | after_while | after_unless
-
-// `unless` covers all that's on either side of it, as in English: "rain or snow unless loading or
-// shifting".
+// Reads OPENING [while TERM]... [unless ALTERNATIVES]. So `unless` covers all that's on either side
+// of it, as in English: "rain or snow unless loading or shifting".
+//
+// A phrase that a reader could take two ways needs parentheses. Each line below that asks for them
+// has an example of what it refuses.
 pub fn Names.condition(self, edit words: Words) -> Condition {
-  var parts: List<Condition> = [@alternatives(edit words, :opening)]
-  while words.eat("while") { parts.push(@alternatives(edit words, :after_while)) }
-  if words.eat("unless") {
-    parts.push(:outside(@alternatives(edit words, :after_unless)))
-    if words.peek_word() is "while" | "unless" { fail unclear_reach(words, "unless") }
-  }
+  var parts: List<Condition> = [@opening(edit words)]
+  while words.eat("while") { parts.push(@after_while(edit words)) }
+  if words.eat("unless") { parts.push(:outside(@after_unless(edit words))) }
 
   // Contracts write "Sundays and holidays" for either, and programs write `and` for both at once.
   if words.peek_word() == "and" {
@@ -72,32 +69,75 @@ pub fn Names.condition(self, edit words: Words) -> Condition {
   if parts.size == 1 { parts.remove(0) } else { :all_of(parts) }
 }
 
-// A reader could take each of these either way, so they need parentheses:
-//   not Sunday or holiday         rain or snow lasting at least 1 hour
-//   not rain while loading        rain while loading or snow
-//   rain lasting at least 1 hour while loading
-fn Names.alternatives(self, edit words: Words, joint: Joint) -> Condition {
-  var parts = List<Condition>(), follows_prefix = false
-  loop {
-    has_prefix = words.peek_word() is "not" | "first" or is_length_next(words)
-    if follows_prefix and not has_prefix { fail unclear_reach(words, "or") }
-    follows_prefix = has_prefix
-    parts.push(@simple_condition(edit words))
-    if not words.eat("or") { break }
-    if joint == :after_while { fail unclear_reach(words, "while") }
-  }
+// Reads ALTERNATIVES, or TERM lasting at least LENGTH.
+fn Names.opening(self, edit words: Words) -> Condition {
+  parts = @alternatives(edit words)
+  if words.peek_word() != "lasting" { return any_of(parts) }
+  if parts.size > 1 { fail unclear_reach(words, "lasting") }  // rain or snow lasting ...
 
-  if follows_prefix and words.peek_word() == "while" { fail unclear_reach(words, "while") }
-  if words.peek_word() != "lasting" {
-    return if parts.size == 1 { parts.remove(0) } else { :any_of(parts) }
-  }
-
-  if parts.size > 1 or follows_prefix or joint != :opening { fail unclear_reach(words, "lasting") }
   words.insist_on("lasting at least")
   length = words.length()
-  if words.peek_word() == "or" { fail unclear_reach(words, "or") }
-  if words.peek_word() == "while" { fail unclear_reach(words, "lasting") }
-  :per_spell(:whole, length, parts.remove(0))
+  match words.peek_word() {
+    "or" => fail unclear_reach(words, "or")          // rain lasting ... or snow
+    "while" => fail unclear_reach(words, "lasting")  // rain lasting ... while loading
+    else => :per_spell(:whole, length, any_of(parts))
+  }
+}
+
+fn Names.after_while(self, edit words: Words) -> Condition {
+  term = @term(edit words)
+  if words.eat("or") { fail unclear_reach(words, "while") }  // rain while loading or snow
+  match words.peek_word() {
+    "lasting" => fail unclear_reach(words, "lasting")  // rain while loading lasting ...
+    else => term.condition
+  }
+}
+
+fn Names.after_unless(self, edit words: Words) -> Condition {
+  parts = @alternatives(edit words)
+  match words.peek_word() {
+    "lasting" => fail unclear_reach(words, "lasting")          // rain unless snow lasting ...
+    "while" | "unless" => fail unclear_reach(words, "unless")  // rain unless snow while loading
+    else => any_of(parts)
+  }
+}
+
+// Reads TERM [or TERM]...
+fn Names.alternatives(self, edit words: Words) -> List<Condition> {
+  var parts = List<Condition>()
+  loop {
+    Term { condition, has_prefix } = @term(edit words)
+    parts.push(condition)
+    if not words.eat("or") { return parts }
+    if has_prefix and not is_prefix_next(words) {
+      fail unclear_reach(words, "or")  // not Sunday or holiday
+    }
+  }
+}
+
+fn any_of(take parts: List<Condition>) -> Condition {
+  if parts.size == 1 { parts.remove(0) } else { :any_of(parts) }
+}
+
+// A simple condition. Its prefix is a `not`, a `first 2 hours of each` or a `2 hours after`.
+type Term { condition: Condition, has_prefix: Bool }
+
+fn Names.term(self, edit words: Words) -> Term {
+  has_prefix = is_prefix_next(words)
+  condition = @simple_condition(edit words)
+  if has_prefix {
+    match words.peek_word() {
+      "while" => fail unclear_reach(words, "while")      // not rain while loading
+      "lasting" => fail unclear_reach(words, "lasting")  // not rain lasting ...
+      else => {}
+    }
+  }
+
+  Term { condition, has_prefix }
+}
+
+fn is_prefix_next(words: Words) -> Bool {
+  words.peek_word() is "not" | "first" or is_length_next(words)
 }
 
 fn unclear_reach(words: Words, keyword: Str) -> Mistake {

@@ -89,6 +89,27 @@ test "a phrase that could cover more or less of a 'while' needs parentheses" {
     and mistake.message.starts_with("use parentheses")
 }
 
+test "each request for parentheses names its keyword, and the line where the doubt begins" {
+  (text, keyword) = each(
+    ("rain or snow\nlasting\nat least 1 hour", "lasting"),
+    ("rain lasting at least 1 hour\nor\nsnow", "or"),
+    ("rain lasting at least 1 hour\nwhile\nloading", "lasting"),
+    ("rain while loading or\nsnow", "while"),
+    ("rain while not loading or\nsnow", "while"),
+    ("rain while loading\nlasting\nat least 1 hour", "lasting"),
+    ("rain unless snow\nlasting\nat least 1 hour", "lasting"),
+    ("rain unless snow\nwhile\nloading", "unless"),
+    ("rain unless not snow\nwhile\nloading", "while"),
+    ("not rain or\nsnow", "or"),
+    ("not rain\nwhile\nloading", "while"),
+    ("not rain\nlasting\nat least 1 hour", "lasting"),
+  )
+
+  expect condition_in(text) fails Mistake(mistake)
+    and mistake
+      == Mistake { line: 2, message: "use parentheses to show how much '{keyword}' covers" }
+}
+
 expect condition_in("(rain lasting at least 1 hour) while loading")
   == :all_of([:per_spell(:whole, 60, :logged("rain")), :logged("loading")])
 
