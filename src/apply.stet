@@ -139,13 +139,7 @@ pub fn explain(unused: Unused) -> Text {
 fn whole_call(log: PortLog, start: Minute, stop: Minute) -> DatedSpan {
   claim is_whole_call(log, start, stop, result)
 
-  var from = min(start, stop), to = stop
-  for event, _ in log.rows {
-    if log.extent(event) is some(extent) {
-      from = min(from, extent.from)
-      to = max(to, extent.to)
-    }
-  }
-
-  Span { from, to }
+  clock = Span { from: min(start, stop), to: stop }
+  logged = log.whole_extent() else return clock
+  Span { from: min(clock.from, logged.from), to: max(clock.to, logged.to) }
 }

@@ -164,7 +164,30 @@ fn read_time(cell: Str, column_name: Str) -> Minute {
 // Returns the span from an event's earliest start to its latest end, or none if it wasn't logged.
 pub fn PortLog.extent(self, event: Str) -> DatedSpan? { extent_of(try @rows.get(event)) }
 
-pub fn extent_of(spans: [DatedSpan]) -> DatedSpan? {
+// Returns the span from the earliest logged time to the latest, or none if the log has no rows.
+pub fn PortLog.whole_extent(self) -> DatedSpan? {
+  claim match result {
+    some(whole) => is_whole_extent(self, whole)
+    none => every _, spans in @rows { spans.size == 0 }
+  }
+
+  extent_of(@rows.filter_map((_, spans) => extent_of(spans)))
+}
+
+// The span takes in every row, and goes no further.
+spec fn is_whole_extent(log: PortLog, whole: Span) -> Bool {
+  (every _, spans in log.rows {
+    every span in spans { whole.from <= span.from and span.to <= whole.to }
+  })
+    and (any _, spans in log.rows {
+      any span in spans { span.from == whole.from }
+    })
+    and (any _, spans in log.rows {
+      any span in spans { span.to == whole.to }
+    })
+}
+
+fn extent_of(spans: [DatedSpan]) -> DatedSpan? {
   from = try spans.map(span => span.from).min()
   to = try spans.map(span => span.to).max()
   Span { from, to }
@@ -173,7 +196,7 @@ pub fn extent_of(spans: [DatedSpan]) -> DatedSpan? {
 // A log that runs for longer may have a mistyped date.
 pub const usual_days = 21
 
-// Returns the span from the earliest logged time to the latest, if that's unusually long.
+// Returns the log's whole extent, if that's unusually long.
 pub fn PortLog.overlong_span(self) -> DatedSpan? {
   claim (result is not none) == any _, spans in @rows {
     any early in spans {
@@ -183,18 +206,8 @@ pub fn PortLog.overlong_span(self) -> DatedSpan? {
     }
   }
 
-  claim if result is some(whole) {
-    (every _, spans in @rows {
-      every span in spans { whole.from <= span.from and span.to <= whole.to }
-    })
-      and (any _, spans in @rows {
-        any span in spans { span.from == whole.from }
-      })
-      and (any _, spans in @rows {
-        any span in spans { span.to == whole.to }
-      })
-  }
+  claim if result is some(whole) { is_whole_extent(self, whole) }
 
-  whole = try extent_of(@rows.filter_map((_, spans) => extent_of(spans)))
+  whole = try @whole_extent()
   if whole.length() > usual_days * calendar.day { whole } else { none }
 }
