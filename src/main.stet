@@ -5,9 +5,9 @@ import cli
 import io
 import system
 import ./apply
+import ./log_reader
 import ./mistake { Mistake }
 import ./parser
-import ./port_log
 import ./statement
 
 // Runs a contract's clauses over a ship's port log, and prints which time counts and what is owed.
@@ -37,7 +37,7 @@ fn run(options: Options) {
   log_text = read(log_file)
 
   contract = parser.parse(contract_text) catch e { fail located(e, contract_file) }
-  log = port_log.parse(log_text, contract.events) catch e { fail located(e, log_file) }
+  log = log_reader.parse(log_text, contract.events) catch e { fail located(e, log_file) }
   outcome = apply.apply(contract, log) catch e { fail located(e, contract_file) }
 
   output = statement.as_text(contract, log, outcome, with_deductions: options.deductions)

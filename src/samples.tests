@@ -1,6 +1,7 @@
 // A small contract and log, for the tests of single modules. A test sets only what it's about.
 import ./apply { Outcome }
 import ./contract { Contract }
+import ./log_reader
 import ./parser
 import ./port_log { PortLog }
 
@@ -36,7 +37,7 @@ pub fn Sample.contract(self) -> Contract { parser.parse("{@six_lines()}\n{@claus
 
 pub fn Sample.read(self) -> (Contract, PortLog) {
   contract = @contract()
-  log = port_log.parse("event,from,to\n{@rows}", contract.events)
+  log = log_reader.parse("event,from,to\n{@rows}", contract.events)
   (contract, log)
 }
 

@@ -1,5 +1,6 @@
 // Compares whole statements with a slow model, which is written from README.md and calls none of
 // the program's code. It works in a few slots of equal length, so that times often tie.
+import ./log_reader
 import ./parser
 
 const hour = 60
@@ -279,7 +280,7 @@ fn Voyage.log(self) -> Text {
 // Returns the statement's lines, with one space between their words, or why there's no statement.
 fn Voyage.printed(self, with_deductions: Bool) -> List<Text> {
   contract = parser.parse(@clauses())
-  log = port_log.parse(@log(), contract.events)
+  log = log_reader.parse(@log(), contract.events)
   outcome = apply.apply(contract, log) catch mistake { return [mistake.message] }
   as_text(contract, log, outcome, with_deductions)
     .lines()
