@@ -45,7 +45,10 @@ pub fn RowReader.refuse_broken_row(self, size: Size, from_column: Size) {
 
   if @line_breaks == 0 { return }
   for at, cell in @row() {
-    if cell.has('\n') and holds_other_rows(@row(), at, from_column) {
+    if not cell.has('\n') { continue }
+
+    unquoted = Unquoted.new(cell, at)
+    if unquoted.has_ditto_mark(size) or unquoted.has_another_start(@row(), from_column) {
       fail @mistake(with_advice("a \" here isn't closed until a later row, which would be lost"))
     }
   }
@@ -64,25 +67,42 @@ fn with_advice(problem: Str) -> Text {
   "{problem}: remove the stray quote, or put the remark on one line"
 }
 
-// Looks at the rows that a cell of several lines would make if its quotes were plain text.
-fn holds_other_rows(row: [Text], at: Size, from_column: Size) -> Bool {
-  // The row's own start is still one if it stays in its column. No other time outside the quotes
-  // can be a row's start, even if it lands there.
-  var outside: List<Text> = List.filled(row.size, "")
-  outside[from_column] = row[from_column]
+// The cells that a cell of several lines would make if its quotes were plain text. Its first line
+// would carry on its row from `column`, and each later line would begin a row of its own.
+type Unquoted { column: Size, lines: List<List<Str>> }
 
-  var lines = row[at].split('\n').map(line => line.split(',').map(cell => "{cell}"))
-  last = lines.size - 1
-  lines[0] = outside[..at] + copy lines[0]
-  lines[last].extend(outside[at + 1..])
-
-  // This goes by the shape alone, since the lost row's times may be mistyped.
-  ends = [lines[0], lines[last]]
-  has_ditto = ends.all(cells => cells.size == row.size) and ends.any(cells => cells[at].is_blank())
-  own_times = if has_time(row, from_column) { 1 } else { 0 }
-  has_ditto or lines.count(cells => has_time(cells, from_column)) > own_times
+fn Unquoted.new(cell: Str, column: Size) -> Unquoted {
+  Unquoted { column, lines: cell.split('\n').map(line => line.split(',').list()) }
 }
 
-fn has_time(row: [Text], from_column: Size) -> Bool {
-  row.get(from_column) is some(cell) and calendar.parse(cell.trim()) is not none
+fn Unquoted.last_line(self) -> [Str] { @lines[@lines.size - 1] }
+
+// If so, the cells that follow the closing quote stay in their columns.
+fn Unquoted.ends_in_its_column(self) -> Bool { @last_line().size == @column + 1 }
+
+// The first sign: the first and last lines make whole rows, and a quote is alone in its cell. This
+// goes by the shape alone, since the lost row's times may be mistyped.
+fn Unquoted.has_ditto_mark(self, row_size: Size) -> Bool {
+  makes_whole_rows = @column + @lines[0].size == row_size and @ends_in_its_column()
+  makes_whole_rows and (@lines[0][0].is_blank() or @last_line()[@column].is_blank())
 }
+
+// The second sign: a time inside the quotes falls in the `from` column, as a lost row's would. But
+// if the row's own `from` wouldn't stay there, one such time only takes its place.
+fn Unquoted.has_another_start(self, row: [Text], from_column: Size) -> Bool {
+  keeps_own_start = from_column < @column or (from_column > @column and @ends_in_its_column())
+  allowed = if not keeps_own_start and is_time(row[from_column]) { 1 } else { 0 }
+  @times_in(from_column) > allowed
+}
+
+fn Unquoted.times_in(self, column: Size) -> Int {
+  var times = 0
+  for at, cells in @lines {
+    first_column = if at == 0 { @column } else { 0 }
+    if cells.get(column - first_column) is some(cell) and is_time(cell) { times += 1 }
+  }
+
+  times
+}
+
+fn is_time(cell: Str) -> Bool { calendar.parse(cell.trim()) is not none }
