@@ -3,12 +3,12 @@ part apply_rules, apply_harms
 
 import ./bill { Bill }
 import ./calendar { Minute, in_seconds }
-import ./contract { Clause, Contract, Exception, Heading, Time }
+import ./contract { Clause, Contract, Reduction, Heading, Time }
 import ./facts { Facts, NeverCame, holds, is_shallow, is_shallow_time, time_meant }
 import ./mistake { Mistake }
 import ./periods { DatedSpan, Span, covers }
 import ./port_log { PortLog }
-import ./timesheet { Reduction, Terms, Timesheet }
+import ./timesheet { TimedReduction, Terms, Timesheet }
 
 // When the clock starts or stops, and the clause that says so.
 pub data Turn { at: Minute, clause: Heading }
@@ -16,7 +16,7 @@ pub data Turn { at: Minute, clause: Heading }
 // A start or stop clause that gave no time, and why.
 pub data Unused { clause: Heading, reason: Text }
 
-// Each stretch's answers are in the order of the contract's exceptions. `terms` is what the sheet
+// Each stretch's answers are in the order of the contract's reductions. `terms` is what the sheet
 // was counted from, and is only there for claims to name.
 pub data Outcome {
   start: Turn,
@@ -71,7 +71,7 @@ fn outcome_of(contract: Contract, log: PortLog) -> Outcome {
   start = earliest(facts, contract.starts, "starts", edit unused)
   stop = earliest(facts, contract.stops, "stops", edit unused)
   call = whole_call(log, start.at, stop.at)
-  reductions = contract.exceptions.map(clause => reduction_in(facts, clause, call))
+  reductions = contract.reductions.map(clause => reduction_in(facts, clause, call))
 
   allowance = in_seconds(contract.allowance.rule)
   terms = Terms { call, start: start.at, stop: stop.at, allowance, reductions }
@@ -80,7 +80,7 @@ fn outcome_of(contract: Contract, log: PortLog) -> Outcome {
   Outcome { start, stop, unused, sheet, bill: owed, terms: proof_only(terms) }
 }
 
-fn reduction_in(facts: Facts, clause: Clause<Exception>, call: Span) -> Reduction {
+fn reduction_in(facts: Facts, clause: Clause<Reduction>, call: Span) -> TimedReduction {
   claim fails == not is_shallow(facts, clause.rule.condition)
   claim if succeeds { is_reduction_of(facts, clause.rule, call, result) }
 
@@ -88,7 +88,7 @@ fn reduction_in(facts: Facts, clause: Clause<Exception>, call: Span) -> Reductio
     fail too_deep(clause.heading)
   }
 
-  Reduction { periods, phase: clause.rule.phase, share: clause.rule.share?.seconds else 0 }
+  TimedReduction { periods, phase: clause.rule.phase, share: clause.rule.share?.seconds else 0 }
 }
 
 // Of the clauses that give a time, the earliest decides, and of those that tie, the first written.

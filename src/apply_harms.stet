@@ -13,7 +13,7 @@ pub spec fn is_counted(outcome: Outcome, minute: Int) -> Bool {
 pub proof fn an_excused_minute_never_counts(contract: Contract, log: PortLog, minute: Int) {
   spec facts = Facts { definitions: contract.definitions, log }
   claim if apply(contract, log) returns outcome and is_counted(outcome, minute) {
-    every clause in contract.exceptions {
+    every clause in contract.reductions {
       if clause.rule.share is none and clause.rule.phase == :always {
         not holds(facts, clause.rule.condition, minute)
       }
@@ -36,7 +36,7 @@ pub proof fn only_the_clocks_minutes_count(contract: Contract, log: PortLog, min
 pub proof fn an_unexcused_minute_always_counts(contract: Contract, log: PortLog, minute: Int) {
   spec facts = Facts { definitions: contract.definitions, log }
 
-  require every clause in contract.exceptions {
+  require every clause in contract.reductions {
     if clause.rule.share is none { not holds(facts, clause.rule.condition, minute) }
   }
 
@@ -62,7 +62,7 @@ pub proof fn an_unexcused_minute_always_counts(contract: Contract, log: PortLog,
 pub proof fn no_minute_counts_above_a_share(contract: Contract, log: PortLog, minute: Int) {
   spec facts = Facts { definitions: contract.definitions, log }
   claim if apply(contract, log) returns outcome {
-    every clause in contract.exceptions {
+    every clause in contract.reductions {
       if clause.rule.phase == :always and holds(facts, clause.rule.condition, minute) {
         timesheet.seconds_in(outcome.terms, minute) <= share_given(clause.rule)
       }
@@ -79,7 +79,7 @@ pub proof fn shares_are_never_combined(contract: Contract, log: PortLog, minute:
     used = timesheet.used_before(outcome.terms, minute)
     seconds == 60
       or (seconds > 0 and used + seconds == 60 * contract.allowance.rule)
-      or any clause in contract.exceptions {
+      or any clause in contract.reductions {
         holds(facts, clause.rule.condition, minute) and seconds == share_given(clause.rule)
       }
   }

@@ -39,15 +39,15 @@ pub spec fn is_whole_call(log: PortLog, start: Int, stop: Int, call: Span) -> Bo
 }
 
 // An excuse gives a minute no seconds.
-pub spec fn share_given(rule: Exception) -> Int {
+pub spec fn share_given(rule: Reduction) -> Int {
   if rule.share is some(share) { share.seconds } else { 0 }
 }
 
 pub spec fn is_reduction_of(
   facts: Facts,
-  rule: Exception,
+  rule: Reduction,
   call: Span,
-  reduction: Reduction,
+  reduction: TimedReduction,
 ) -> Bool {
   reduction.phase == rule.phase
     and reduction.share == share_given(rule)
@@ -67,8 +67,8 @@ pub spec fn are_terms_of(
     and terms.stop == stop
     and terms.allowance == 60 * contract.allowance.rule
     and is_whole_call(facts.log, start, stop, terms.call)
-    and terms.reductions.size == contract.exceptions.size
-    and every index, clause in contract.exceptions {
+    and terms.reductions.size == contract.reductions.size
+    and every index, clause in contract.reductions {
       is_reduction_of(facts, clause.rule, terms.call, terms.reductions[index])
     }
 }
@@ -79,7 +79,7 @@ pub spec fn can_bill(facts: Facts, contract: Contract) -> Bool {
   longest = 60 * (calendar.last_minute - calendar.first_minute)
   can_decide(facts, contract.starts)
     and can_decide(facts, contract.stops)
-    and (every clause in contract.exceptions { is_shallow(facts, clause.rule.condition) })
+    and (every clause in contract.reductions { is_shallow(facts, clause.rule.condition) })
     and not bill.is_too_large(longest, contract.demurrage.rule)
     and not (contract.despatch is some(clause) and bill.is_too_large(longest, clause.rule))
 }

@@ -42,8 +42,8 @@ pub data Heading { label: Text, title: Text?, line: Int }
 
 pub data Clause<T> { heading: Heading, rule: T }
 
-// A `count` clause, or an excuse, which has no share.
-pub data Exception { condition: Condition, phase: Phase, share: WrittenShare? = none }
+// An excuse or a `count` clause, which has some minutes count less than in full.
+pub data Reduction { condition: Condition, phase: Phase, share: WrittenShare? = none }
 
 pub data Contract {
   title: Text?,
@@ -54,5 +54,5 @@ pub data Contract {
   despatch: Clause<Rate>?,
   starts: List<Clause<Time>>,
   stops: List<Clause<Time>>,
-  exceptions: List<Clause<Exception>>,
+  reductions: List<Clause<Reduction>>,
 }

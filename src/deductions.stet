@@ -6,12 +6,12 @@ part deductions_rules
 
 import ./apply { apply, share_given }
 import ./calendar { Seconds, seconds_per_minute }
-import ./contract { Clause, Contract, Exception }
+import ./contract { Clause, Contract, Reduction }
 import ./port_log { PortLog }
 import ./timesheet { Ruling, Stretch, Terms, applies, is_right_throughout, tiles, used_before }
 
 // Returns the position of the first clause that applies and gives the ruling's share, if any does.
-pub fn deciding_clause(clauses: [Clause<Exception>], ruling: Ruling) -> Size? {
+pub fn deciding_clause(clauses: [Clause<Reduction>], ruling: Ruling) -> Size? {
   claim match result {
     some(at) => is_first_to_give(clauses, ruling, at)
     none => every at in 0..clauses.size { not gives_share(clauses, ruling, at) }
@@ -26,7 +26,7 @@ pub fn deciding_clause(clauses: [Clause<Exception>], ruling: Ruling) -> Size? {
 }
 
 // Returns a time for each clause, in their order.
-pub fn by_clause(clauses: [Clause<Exception>], stretches: [Stretch]) -> List<Seconds> {
+pub fn by_clause(clauses: [Clause<Reduction>], stretches: [Stretch]) -> List<Seconds> {
   claim result.size == clauses.size
   claim every at in 0..clauses.size {
     result[at] == stretches.sum(stretch => taken_by(clauses, stretch, at))

@@ -9,7 +9,7 @@ const weather = """
 fn seconds_off(allowance: Str, rules: [Str]) -> List<Seconds> {
   var sample = Sample { allowance, clauses: "periods swell", rows: "{one_day}\n{weather}" }
   for at, rule in rules { sample.clauses.add("\nclause {5 + at}: {rule}") }
-  by_clause(sample.contract().exceptions, sample.outcome().sheet.stretches)
+  by_clause(sample.contract().reductions, sample.outcome().sheet.stretches)
 }
 
 const hour = 3600

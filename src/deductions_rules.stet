@@ -23,15 +23,15 @@ spec fn deducted_before(terms: Terms, at: Int, minute: Int) -> Int {
 
 // Each clause's deduction is what doesn't count, at its share, of the minutes that it owns.
 pub proof fn each_clause_deducts_its_own_minutes(contract: Contract, log: PortLog, at: Int) {
-  require 0 <= at < contract.exceptions.size
+  require 0 <= at < contract.reductions.size
   claim if apply(contract, log) returns outcome
-      and by_clause(contract.exceptions, outcome.sheet.stretches) returns deducted {
+      and by_clause(contract.reductions, outcome.sheet.stretches) returns deducted {
     deducted[at] == deducted_before(outcome.terms, at, outcome.terms.call.to)
   }
 
   if apply(contract, log) returns outcome {
     stretches_deduct_their_minutes(
-      contract.exceptions, outcome.terms, outcome.sheet.stretches, outcome.terms.call.to, at,
+      contract.reductions, outcome.terms, outcome.sheet.stretches, outcome.terms.call.to, at,
     )
   }
 }
@@ -40,7 +40,7 @@ pub proof fn each_clause_deducts_its_own_minutes(contract: Contract, log: PortLo
 // counted, deducted, or cut from the allowance's last minute.
 pub proof fn no_second_is_deducted_twice(contract: Contract, log: PortLog) {
   claim if apply(contract, log) returns outcome
-      and by_clause(contract.exceptions, outcome.sheet.stretches) returns deducted {
+      and by_clause(contract.reductions, outcome.sheet.stretches) returns deducted {
     deducted.sum()
         + outcome.sheet.counted
         + outcome.sheet.stretches.sum(stretch => cut_from(stretch))
@@ -49,7 +49,7 @@ pub proof fn no_second_is_deducted_twice(contract: Contract, log: PortLog) {
 
   if apply(contract, log) returns outcome {
     stretches_make_up_the_clock(
-      contract.exceptions, outcome.terms, outcome.sheet.stretches, outcome.terms.call.to,
+      contract.reductions, outcome.terms, outcome.sheet.stretches, outcome.terms.call.to,
     )
   }
 }
@@ -60,13 +60,13 @@ spec fn cut_from(stretch: Stretch) -> Int {
   (stretch.span.to - stretch.span.from) * stretch.ruling.share - stretch.counted
 }
 
-spec fn gives_share(clauses: [Clause<Exception>], ruling: Ruling, at: Int) -> Bool {
+spec fn gives_share(clauses: [Clause<Reduction>], ruling: Ruling, at: Int) -> Bool {
   0 <= at < min(clauses.size, ruling.answers.size)
     and ruling.answers[at] == :applies
     and share_given(clauses[at].rule) == ruling.share
 }
 
-spec fn is_first_to_give(clauses: [Clause<Exception>], ruling: Ruling, at: Int) -> Bool {
+spec fn is_first_to_give(clauses: [Clause<Reduction>], ruling: Ruling, at: Int) -> Bool {
   gives_share(clauses, ruling, at)
     and every above in 0..at { not gives_share(clauses, ruling, above) }
 }
@@ -75,22 +75,22 @@ spec fn left_out_of(stretch: Stretch) -> Int {
   (stretch.span.to - stretch.span.from) * (60 - stretch.ruling.share)
 }
 
-spec fn taken_by(clauses: [Clause<Exception>], stretch: Stretch, at: Int) -> Int {
+spec fn taken_by(clauses: [Clause<Reduction>], stretch: Stretch, at: Int) -> Int {
   if is_first_to_give(clauses, stretch.ruling, at) { left_out_of(stretch) } else { 0 }
 }
 
-spec fn taken_by_any(clauses: [Clause<Exception>], stretch: Stretch) -> Int {
+spec fn taken_by_any(clauses: [Clause<Reduction>], stretch: Stretch) -> Int {
   is_reduced = any at in 0..clauses.size { gives_share(clauses, stretch.ruling, at) }
   if is_reduced { left_out_of(stretch) } else { 0 }
 }
 
-spec fn has_shares_of(terms: Terms, clauses: [Clause<Exception>]) -> Bool {
+spec fn has_shares_of(terms: Terms, clauses: [Clause<Reduction>]) -> Bool {
   terms.reductions.size == clauses.size
     and every at, clause in clauses { terms.reductions[at].share == share_given(clause.rule) }
 }
 
 proof fn stretches_deduct_their_minutes(
-  clauses: [Clause<Exception>],
+  clauses: [Clause<Reduction>],
   terms: Terms,
   stretches: [Stretch],
   to: Int,
@@ -114,7 +114,7 @@ proof fn stretches_deduct_their_minutes(
 }
 
 proof fn deducts_steadily(
-  clauses: [Clause<Exception>],
+  clauses: [Clause<Reduction>],
   terms: Terms,
   stretch: Stretch,
   minute: Int,
@@ -135,7 +135,7 @@ proof fn deducts_steadily(
 }
 
 proof fn stretches_make_up_the_clock(
-  clauses: [Clause<Exception>],
+  clauses: [Clause<Reduction>],
   terms: Terms,
   stretches: [Stretch],
   to: Int,
@@ -154,7 +154,7 @@ proof fn stretches_make_up_the_clock(
   }
 }
 
-proof fn stretch_makes_up_its_time(clauses: [Clause<Exception>], terms: Terms, stretch: Stretch) {
+proof fn stretch_makes_up_its_time(clauses: [Clause<Reduction>], terms: Terms, stretch: Stretch) {
   require has_shares_of(terms, clauses) and is_right_throughout(terms, stretch)
   require stretch.span.from < stretch.span.to
   claim taken_by_any(clauses, stretch) + stretch.counted + cut_from(stretch)

@@ -6,7 +6,7 @@ pub fn spells(condition: Str, rows: Str = "") -> Text {
   from = calendar.parse_date("2027-02-01") else panic("that's a date")
   window = Span { from, to: from + calendar.week }
   periods = Facts { definitions: contract.definitions, log }.periods(
-    contract.exceptions[0].rule.condition,
+    contract.reductions[0].rule.condition,
     window,
   )
   periods.spans.map(span => "{day_and_time(span.from)} to {day_and_time(span.to)}").join(", ")

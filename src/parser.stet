@@ -1,7 +1,7 @@
 // Reads a contract. README.md describes the language.
 import ./bill { Money, Rate }
 import ./calendar { Length }
-import ./contract { Clause, Contract, EventKind, Exception, Heading, Time }
+import ./contract { Clause, Contract, EventKind, Reduction, Heading, Time }
 import ./mistake { Mistake }
 import ./phrases { Names }
 import ./share
@@ -18,7 +18,7 @@ type Draft {
   despatch: Clause<Rate>? = none,
   starts: List<Clause<Time>> = [],
   stops: List<Clause<Time>> = [],
-  exceptions: List<Clause<Exception>> = [],
+  reductions: List<Clause<Reduction>> = [],
 }
 
 // Each of these looks like a line break in some editor, so it has to end a comment too.
@@ -91,12 +91,12 @@ fn Draft.read_clause(edit self, edit words: Words) {
     @stops.push(Clause { heading, rule: @read_trigger(edit words) })
   } else if words.eat("excuse") {
     condition = @names.condition(edit words)
-    @exceptions.push(Clause {
+    @reductions.push(Clause {
       heading,
-      rule: Exception { condition, phase: read_phase(edit words) },
+      rule: Reduction { condition, phase: read_phase(edit words) },
     })
   } else if words.eat("count") {
-    @exceptions.push(Clause { heading, rule: @read_count(edit words) })
+    @reductions.push(Clause { heading, rule: @read_count(edit words) })
   } else {
     fail words.expected("'allow', 'start', 'stop', 'excuse', 'count', 'demurrage' or 'despatch'")
   }
@@ -146,10 +146,10 @@ fn Draft.read_trigger(self, edit words: Words) -> Time {
 }
 
 // `count` isn't a reserved word, since contracts already use it as a name.
-fn Draft.read_count(self, edit words: Words) -> Exception {
+fn Draft.read_count(self, edit words: Words) -> Reduction {
   condition = @names.condition(edit words)
   words.insist_on("at")
-  Exception { condition, share: share.read(edit words), phase: read_phase(edit words) }
+  Reduction { condition, share: share.read(edit words), phase: read_phase(edit words) }
 }
 
 fn read_phase(edit words: Words) -> Phase {
@@ -197,6 +197,6 @@ fn Draft.finish(take self) -> Contract {
     despatch: @despatch,
     starts: @starts,
     stops: @stops,
-    exceptions: @exceptions,
+    reductions: @reductions,
   }
 }

@@ -17,10 +17,10 @@ test "each kind of clause is read" {
   expect contract.despatch?.rule == Rate { currency: "SGD", amount: 50.25, per: 60 }
   expect contract.starts[0].rule == :after(360, :start_of("notice"))
   expect contract.stops[0].rule == :end_of("loading")
-  expect contract.exceptions[0].heading == Heading { label: "5(a)", title: "Weather", line: 8 }
-  expect contract.exceptions[0].rule
-    == Exception { condition: :logged("rain"), phase: :until_spent }
-  expect contract.exceptions[1].rule.phase == :once_spent
+  expect contract.reductions[0].heading == Heading { label: "5(a)", title: "Weather", line: 8 }
+  expect contract.reductions[0].rule
+    == Reduction { condition: :logged("rain"), phase: :until_spent }
+  expect contract.reductions[1].rule.phase == :once_spent
 }
 
 test "a count clause has a condition, a share and a phase, and keeps its place among the excuses" {
@@ -31,14 +31,14 @@ test "a count clause has a condition, a share and a phase, and keeps its place a
     """)
 
   rain = Condition.logged("rain")
-  expect contract.exceptions.map(clause => clause.rule) == [
-    Exception {
+  expect contract.reductions.map(clause => clause.rule) == [
+    Reduction {
       condition: :per_spell(:whole, 30, rain),
       phase: :once_spent,
       share: share.WrittenShare { seconds: 45, text: "3/4" },
     },
-    Exception { condition: rain, phase: :always },
-    Exception {
+    Reduction { condition: rain, phase: :always },
+    Reduction {
       condition: rain,
       phase: :always,
       share: share.WrittenShare { seconds: 30, text: "50%" },
@@ -49,12 +49,12 @@ test "a count clause has a condition, a share and a phase, and keeps its place a
 test "a comment doesn't hide the clauses after it, however its line ends" {
   line_end = each("\n", "\r\n", "\r")
   contract = parse("{basic}\n# Weather\nclause 5: excuse rain".replace("\n", line_end))
-  expect contract.exceptions.map(excuse => excuse.heading)
+  expect contract.reductions.map(excuse => excuse.heading)
     == [Heading { label: "5", title: none, line: 8 }]
 }
 
 // A word processor writes this for Shift-Enter.
-expect parse("{basic}\n# Weather\u{b}clause 5: excuse rain").exceptions.size == 1
+expect parse("{basic}\n# Weather\u{b}clause 5: excuse rain").reductions.size == 1
 
 // These are all that Unicode says must break a line.
 const line_ends: List<Text> = [

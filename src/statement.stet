@@ -4,7 +4,7 @@ import unicode
 import ./apply { Outcome }
 import ./bill { Charge, Money, Rate }
 import ./calendar { Minute, Seconds, format_hours, format_with_weekday, seconds_per_minute }
-import ./contract { Clause, Contract, Exception, Heading }
+import ./contract { Clause, Contract, Reduction, Heading }
 import ./deductions
 import ./port_log { PortLog }
 import ./timesheet { Answer, Ruling, Verdict }
@@ -13,7 +13,7 @@ import ./timesheet { Answer, Ruling, Verdict }
 type Detail = whole_minutes | shares_and_seconds
 
 fn detail_for(contract: Contract) -> Detail {
-  has_count_clause = contract.exceptions.any(clause => clause.rule.share is not none)
+  has_count_clause = contract.reductions.any(clause => clause.rule.share is not none)
   if has_count_clause { :shares_and_seconds } else { :whole_minutes }
 }
 
@@ -45,7 +45,7 @@ fn cite(clause: Heading) -> Text {
   if clause.title is some(title) { "{clause.label} {title}" } else { clause.label }
 }
 
-fn cite_with_share(clause: Clause<Exception>) -> Text {
+fn cite_with_share(clause: Clause<Reduction>) -> Text {
   share = clause.rule.share else return cite(clause.heading)
   "{cite(clause.heading)} ({share.text})"
 }
@@ -54,10 +54,10 @@ fn cite_each(
   answer: Answer,
   contract: Contract,
   ruling: Ruling,
-  cite_one: fn(Clause<Exception>) -> Text,
+  cite_one: fn(Clause<Reduction>) -> Text,
 ) -> List<Text> {
   var cited = List<Text>()
-  for at, clause in contract.exceptions {
+  for at, clause in contract.reductions {
     if ruling.answers[at] == answer { cited.push(cite_one(clause)) }
   }
 
@@ -84,9 +84,9 @@ fn clauses_behind(ruling: Ruling, contract: Contract, outcome: Outcome) -> Text 
 fn share_text(ruling: Ruling, contract: Contract) -> Text {
   if ruling.share == 0 { return "-" }
   if ruling.share == seconds_per_minute { return "100%" }
-  at = deductions.deciding_clause(contract.exceptions, ruling)
+  at = deductions.deciding_clause(contract.reductions, ruling)
     else panic("a minute only counts in part under a count clause")
-  contract.exceptions[at].rule.share?.text else panic("an excuse leaves no part of a minute")
+  contract.reductions[at].rule.share?.text else panic("an excuse leaves no part of a minute")
 }
 
 fn stretch_table(contract: Contract, outcome: Outcome, detail: Detail) -> Text {
@@ -150,9 +150,9 @@ fn summary(contract: Contract, outcome: Outcome, detail: Detail) -> Text {
 }
 
 fn deduction_table(contract: Contract, outcome: Outcome, detail: Detail) -> Text {
-  deducted = deductions.by_clause(contract.exceptions, outcome.sheet.stretches)
+  deducted = deductions.by_clause(contract.reductions, outcome.sheet.stretches)
   var rows: List<List<Text>> = [["Clause", "Deducted"]]
-  for at, clause in contract.exceptions {
+  for at, clause in contract.reductions {
     rows.push([cite_with_share(clause), detail.in_hours(deducted[at])])
   }
 

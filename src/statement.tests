@@ -113,7 +113,7 @@ data Voyage {
   stops: Triggers,
   loading_from: Few,
   loading_length: Slot,
-  exceptions: List<(ShallowPhrase, Suffix, Portion?)>,  // An excuse has no portion.
+  reductions: List<(ShallowPhrase, Suffix, Portion?)>,  // An excuse has no portion.
   spells: List<(Weather, Slot, Few)>,
   survey: Few?,  // A moment that no clause mentions, so many slots past 21 days from slot 0.
   line_breaks: List<Few>,  // How many are in the remark of the header, and then of each row.
@@ -232,7 +232,7 @@ fn Voyage.clauses(self) -> Text {
     clauses.add("\nclause C{at}: stop {@grid.written_trigger(stop)}")
   }
 
-  for at, (phrase, suffix, portion) in @exceptions {
+  for at, (phrase, suffix, portion) in @reductions {
     rule = match portion {
       some(share) => "count {@grid.written(phrase)} at {share.text}"
       none => "excuse {@grid.written(phrase)}"
@@ -374,7 +374,7 @@ fn Voyage.winner(self, triggers: [Trigger], letter: Str, edit unused: List<Text>
 }
 
 // What's said of a minute, and how many of its seconds count unless the allowance runs out. The
-// rest of its seconds are the deduction of the exception at `taken_by`.
+// rest of its seconds are the deduction of the reduction at `taken_by`.
 data Finding {
   verdict: Text,
   clauses: Text,
@@ -391,7 +391,7 @@ fn Voyage.finding(self, start: Winner, stop: Winner, slot: Int, is_spent: Bool) 
 
   var applying = List<Text>(), lapsed = List<Text>()
   var is_excused = false, share = "100%", seconds = 60, taken_by: Int? = none
-  for at, (phrase, suffix, portion) in @exceptions {
+  for at, (phrase, suffix, portion) in @reductions {
     if not @holds(phrase, slot) or (suffix == :once_spent and not is_spent) { continue }
     if suffix == :until_spent and is_spent {
       lapsed.push("{at} (lapsed)")
@@ -469,7 +469,7 @@ fn shown(minute: Int) -> Text { "{weekday(minute)[..3]} {stamp(minute)}" }
 
 fn Grid.shown(self, slot: Int) -> Text { shown(@minute(slot)) }
 
-fn Voyage.has_count_clause(self) -> Bool { @exceptions.any(exception => exception.2 is not none) }
+fn Voyage.has_count_clause(self) -> Bool { @reductions.any(reduction => reduction.2 is not none) }
 
 fn hours_and_minutes(minutes: Int) -> Text { "{minutes / hour}:{(minutes % hour).zero_pad(2)}" }
 
@@ -499,7 +499,7 @@ fn Voyage.row(self, line: Line) -> Text {
 
 fn Voyage.deductions(self, lines: [Line]) -> List<Text> {
   var text: List<Text> = ["Clause Deducted"], total = 0
-  for at, (_, _, portion) in @exceptions {
+  for at, (_, _, portion) in @reductions {
     var seconds = 0
     for line in lines.filter(line => line.finding.taken_by == at) {
       for _ in line.from..line.to { seconds += 60 - line.finding.seconds }
@@ -598,7 +598,7 @@ fn Voyage.expect_as_modeled(self) {
   if not @has_count_clause() { return }
 
   var excused = copy self
-  for edit exception in excused.exceptions { exception.2 = none }
+  for edit reduction in excused.reductions { reduction.2 = none }
   excused.expect_both_statements()
 }
 
@@ -635,7 +635,7 @@ test "a statement matches the model's, when the allowance runs out among shares"
   }
 
   for (from, more, suffix, portion) in counts {
-    voyage.exceptions.push((:dates(from % 5, more), suffix, portion))
+    voyage.reductions.push((:dates(from % 5, more), suffix, portion))
   }
 
   voyage.expect_as_modeled()

@@ -13,8 +13,8 @@ pub type Phase = always | until_spent | once_spent
 // How many seconds of a minute count.
 pub type Share = Int where 0 <= it <= seconds_per_minute
 
-// A clause that has some minutes count less than in full. An excuse's share is 0.
-pub data Reduction { periods: Periods, phase: Phase, share: Share }
+// One of a contract's reductions, with the minutes of this call that meet its condition.
+pub data TimedReduction { periods: Periods, phase: Phase, share: Share }
 
 // A contract's clauses, once they've been given the times in a log. The clock runs from `start` up
 // to `stop`, and so never if the work was over before it was due to start.
@@ -23,7 +23,7 @@ pub data Terms {
   start: Minute,
   stop: Minute,
   allowance: Seconds,
-  reductions: List<Reduction>,
+  reductions: List<TimedReduction>,
 }
 
 // What one clause says of a minute. It has `lapsed` if only the spent allowance stops it applying.
@@ -186,13 +186,13 @@ pub spec fn laytime_in(stretch: Stretch) -> Int {
   if stretch.ruling.verdict is :laytime { stretch.counted } else { 0 }
 }
 
-spec fn is_steady(reduction: Reduction, from: Int, to: Int) -> Bool {
+spec fn is_steady(reduction: TimedReduction, from: Int, to: Int) -> Bool {
   every minute in from..to {
     covers(reduction.periods.spans, minute) == covers(reduction.periods.spans, from)
   }
 }
 
-spec fn answer_of(terms: Terms, reduction: Reduction, minute: Int, used: Int) -> Answer {
+spec fn answer_of(terms: Terms, reduction: TimedReduction, minute: Int, used: Int) -> Answer {
   if minute < terms.start or minute >= terms.stop { return :silent }
   if not covers(reduction.periods.spans, minute) { return :silent }
   match reduction.phase {
@@ -202,7 +202,7 @@ spec fn answer_of(terms: Terms, reduction: Reduction, minute: Int, used: Int) ->
   }
 }
 
-pub spec fn applies(terms: Terms, reduction: Reduction, minute: Int, used: Int) -> Bool {
+pub spec fn applies(terms: Terms, reduction: TimedReduction, minute: Int, used: Int) -> Bool {
   answer_of(terms, reduction, minute, used) == :applies
 }
 
@@ -217,7 +217,7 @@ spec fn counts(terms: Terms, minute: Int, used: Int) -> Bool {
 }
 
 // The lowest share among the reductions that apply, or the whole minute if none does.
-spec fn lowest_share(terms: Terms, reductions: [Reduction], minute: Int, used: Int) -> Int {
+spec fn lowest_share(terms: Terms, reductions: [TimedReduction], minute: Int, used: Int) -> Int {
   claim 0 <= result <= 60
   claim every reduction in reductions {
     if applies(terms, reduction, minute, used) { result <= reduction.share }

@@ -1,14 +1,14 @@
 import ./calendar { Length, in_seconds }
 import ./periods { Early, spans_of }
 
-fn at_share(share: Share, phase: Phase, pairs: [(Early, Early)]) -> Reduction {
-  Reduction { periods: Periods.of(spans_of(pairs)), phase, share }
+fn at_share(share: Share, phase: Phase, pairs: [(Early, Early)]) -> TimedReduction {
+  TimedReduction { periods: Periods.of(spans_of(pairs)), phase, share }
 }
 
-fn excuse(phase: Phase, pairs: [(Early, Early)]) -> Reduction { at_share(0, phase, pairs) }
+fn excuse(phase: Phase, pairs: [(Early, Early)]) -> TimedReduction { at_share(0, phase, pairs) }
 
 // The call is from 0 to 12, and the clock runs from 1 to 11.
-fn terms_of(allowance: Length, take reductions: List<Reduction>) -> Terms {
+fn terms_of(allowance: Length, take reductions: List<TimedReduction>) -> Terms {
   call = Span { from: 0, to: 12 }
   Terms { call, start: 1, stop: 11, allowance: in_seconds(allowance), reductions }
 }
