@@ -88,7 +88,7 @@ fn reduction_in(facts: Facts, clause: Clause<Reduction>, call: Span) -> TimedRed
     fail too_deep(clause.heading)
   }
 
-  TimedReduction { periods, phase: clause.rule.phase, share: clause.rule.share?.seconds else 0 }
+  TimedReduction { periods, phase: clause.rule.phase, share: clause.rule.share() }
 }
 
 // Of the clauses that give a time, the earliest decides, and of those that tie, the first written.

@@ -14,7 +14,7 @@ pub proof fn an_excused_minute_never_counts(contract: Contract, log: PortLog, mi
   spec facts = Facts { definitions: contract.definitions, log }
   claim if apply(contract, log) returns outcome and is_counted(outcome, minute) {
     every clause in contract.reductions {
-      if clause.rule.share is none and clause.rule.phase == :always {
+      if clause.rule.written_share is none and clause.rule.phase == :always {
         not holds(facts, clause.rule.condition, minute)
       }
     }
@@ -37,7 +37,7 @@ pub proof fn an_unexcused_minute_always_counts(contract: Contract, log: PortLog,
   spec facts = Facts { definitions: contract.definitions, log }
 
   require every clause in contract.reductions {
-    if clause.rule.share is none { not holds(facts, clause.rule.condition, minute) }
+    if clause.rule.written_share is none { not holds(facts, clause.rule.condition, minute) }
   }
 
   claim if apply(contract, log) returns outcome and outcome.start.at <= minute < outcome.stop.at {

@@ -40,7 +40,7 @@ pub spec fn is_whole_call(log: PortLog, start: Int, stop: Int, call: Span) -> Bo
 
 // An excuse gives a minute no seconds.
 pub spec fn share_given(rule: Reduction) -> Int {
-  if rule.share is some(share) { share.seconds } else { 0 }
+  if rule.written_share is some(share) { share.seconds } else { 0 }
 }
 
 pub spec fn is_reduction_of(

@@ -3,7 +3,7 @@
 import ./bill { Rate }
 import ./calendar { Length, Minute }
 import ./periods { Span }
-import ./share { WrittenShare }
+import ./share { Share, WrittenShare }
 import ./timesheet { Phase }
 
 // A moment is logged with one time, and a period with two.
@@ -43,7 +43,10 @@ pub data Heading { label: Text, title: Text?, line: Int }
 pub data Clause<T> { heading: Heading, rule: T }
 
 // An excuse or a `count` clause, which has some minutes count less than in full.
-pub data Reduction { condition: Condition, phase: Phase, share: WrittenShare? = none }
+pub data Reduction { condition: Condition, phase: Phase, written_share: WrittenShare? = none }
+
+// An excuse doesn't write its share, which is 0.
+pub fn Reduction.share(self) -> Share { @written_share?.seconds else 0 }
 
 pub data Contract {
   title: Text?,

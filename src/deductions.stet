@@ -18,8 +18,7 @@ pub fn deciding_clause(clauses: [Clause<Reduction>], ruling: Ruling) -> Size? {
   }
 
   for at, clause in clauses {
-    share = clause.rule.share?.seconds else 0
-    if ruling.answers[at] == :applies and share == ruling.share { return at }
+    if ruling.answers[at] == :applies and clause.rule.share() == ruling.share { return at }
   }
 
   none

@@ -149,7 +149,7 @@ fn Draft.read_trigger(self, edit words: Words) -> Time {
 fn Draft.read_count(self, edit words: Words) -> Reduction {
   condition = @names.condition(edit words)
   words.insist_on("at")
-  Reduction { condition, share: share.read(edit words), phase: read_phase(edit words) }
+  Reduction { condition, written_share: share.read(edit words), phase: read_phase(edit words) }
 }
 
 fn read_phase(edit words: Words) -> Phase {

@@ -35,13 +35,13 @@ test "a count clause has a condition, a share and a phase, and keeps its place a
     Reduction {
       condition: :per_spell(:whole, 30, rain),
       phase: :once_spent,
-      share: share.WrittenShare { seconds: 45, text: "3/4" },
+      written_share: share.WrittenShare { seconds: 45, text: "3/4" },
     },
     Reduction { condition: rain, phase: :always },
     Reduction {
       condition: rain,
       phase: :always,
-      share: share.WrittenShare { seconds: 30, text: "50%" },
+      written_share: share.WrittenShare { seconds: 30, text: "50%" },
     },
   ]
 }

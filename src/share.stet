@@ -1,23 +1,26 @@
-// Reads the share of a `count` clause, such as 50% or 3/4.
+// The share of a minute that counts, and how a `count` clause writes one, such as 50% or 3/4.
 import ./calendar { seconds_per_minute }
 import ./words { Words }
 
-// A whole minute needs no clause, and none of it is an excuse.
-pub type PartOfMinute = Int where 0 < it < seconds_per_minute
+// How many seconds of a minute count.
+pub type Share = Int where 0 <= it <= seconds_per_minute
 
-pub data WrittenShare { seconds: PartOfMinute, text: Text }
+// What a `count` clause may give. A whole minute needs no clause, and none of it is an excuse.
+pub type PartialShare = Share where 0 < it < seconds_per_minute
+
+pub data WrittenShare { seconds: PartialShare, text: Text }
 
 const example = "a share in whole numbers, such as 50% or 3/4"
 
 // Returns how many seconds of a minute a fraction is, if that's a share. Nothing is rounded.
-pub fn seconds_of(numerator: Size, denominator: Size) -> PartOfMinute? {
+pub fn seconds_of(numerator: Size, denominator: Size) -> PartialShare? {
   claim every seconds in 1..=59 {
     (result == seconds) == (denominator > 0 and seconds * denominator == 60 * numerator)
   }
 
   scaled = numerator * seconds_per_minute
   if denominator == 0 or scaled % denominator != 0 { return none }
-  PartOfMinute.of(scaled / denominator)
+  PartialShare.of(scaled / denominator)
 }
 
 // Returns a whole number, and how it was written.

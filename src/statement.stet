@@ -13,7 +13,7 @@ import ./timesheet { Answer, Ruling, Verdict }
 type Detail = whole_minutes | shares_and_seconds
 
 fn detail_for(contract: Contract) -> Detail {
-  has_count_clause = contract.reductions.any(clause => clause.rule.share is not none)
+  has_count_clause = contract.reductions.any(clause => clause.rule.written_share is not none)
   if has_count_clause { :shares_and_seconds } else { :whole_minutes }
 }
 
@@ -46,7 +46,7 @@ fn cite(clause: Heading) -> Text {
 }
 
 fn cite_with_share(clause: Clause<Reduction>) -> Text {
-  share = clause.rule.share else return cite(clause.heading)
+  share = clause.rule.written_share else return cite(clause.heading)
   "{cite(clause.heading)} ({share.text})"
 }
 
@@ -86,7 +86,8 @@ fn share_text(ruling: Ruling, contract: Contract) -> Text {
   if ruling.share == seconds_per_minute { return "100%" }
   at = deductions.deciding_clause(contract.reductions, ruling)
     else panic("a minute only counts in part under a count clause")
-  contract.reductions[at].rule.share?.text else panic("an excuse leaves no part of a minute")
+  contract.reductions[at].rule.written_share?.text
+    else panic("an excuse leaves no part of a minute")
 }
 
 fn stretch_table(contract: Contract, outcome: Outcome, detail: Detail) -> Text {

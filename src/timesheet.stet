@@ -6,12 +6,10 @@ part timesheet_harms
 
 import ./calendar { Minute, Seconds, seconds_per_minute }
 import ./periods { DatedSpan, Periods, Span, covers }
+import ./share { Share }
 
 // When a clause is in force, relative to the moment that the allowance runs out.
 pub type Phase = always | until_spent | once_spent
-
-// How many seconds of a minute count.
-pub type Share = Int where 0 <= it <= seconds_per_minute
 
 // One of a contract's reductions, with the minutes of this call that meet its condition.
 pub data TimedReduction { periods: Periods, phase: Phase, share: Share }
