@@ -90,37 +90,43 @@ fn share_text(ruling: Ruling, contract: Contract) -> Text {
     else panic("an excuse leaves no part of a minute")
 }
 
-fn stretch_table(contract: Contract, outcome: Outcome, detail: Detail) -> Text {
-  share_column = 3
-  var headings: List<Text> = ["From", "To", "Length", "Counted", "Total", "Verdict", "Clause"]
-  var alignments: List<unicode.Align> = [:left, :left, :right, :right, :right]
-  if detail == :shares_and_seconds {
-    headings.insert(share_column, "Share")
-    alignments.insert(share_column, :right)
-  }
+// The table of stretches has these, in this order.
+table Column | heading: Str | alignment: unicode.Align {
+  from       | "From"       | :left
+  to         | "To"         | :left
+  length     | "Length"     | :right
+  share      | "Share"      | :right
+  counted    | "Counted"    | :right
+  total      | "Total"      | :right
+  verdict    | "Verdict"    | :left
+  clause     | "Clause"     | :left
+}
 
-  var rows: List<List<Text>> = [headings], total: Seconds = 0
+fn Detail.columns(self) -> List<Column> {
+  Column.all.filter(column => column != :share or self == :shares_and_seconds)
+}
+
+fn stretch_table(contract: Contract, outcome: Outcome, detail: Detail) -> Text {
+  columns = detail.columns()
+  var rows: List<List<Text>> = [columns.map(column => "{column.heading}")], total: Seconds = 0
   for stretch in outcome.sheet.stretches {
     total += stretch.counted
     is_counted = stretch.counted > 0
-    var row: List<Text> = [
-      format_with_weekday(stretch.span.from),
-      format_with_weekday(stretch.span.to),
-      format_hours(stretch.span.length()),
-      if is_counted { detail.in_hours(stretch.counted) } else { "-" },
-      if is_counted { detail.in_hours(total) } else { "" },
-      verdict_text(stretch.ruling.verdict),
-      clauses_behind(stretch.ruling, contract, outcome),
-    ]
-
-    if detail == :shares_and_seconds {
-      row.insert(share_column, share_text(stretch.ruling, contract))
-    }
+    row: List<Text> = columns.map(column => match column {
+      :from => format_with_weekday(stretch.span.from)
+      :to => format_with_weekday(stretch.span.to)
+      :length => format_hours(stretch.span.length())
+      :share => share_text(stretch.ruling, contract)
+      :counted => if is_counted { detail.in_hours(stretch.counted) } else { "-" }
+      :total => if is_counted { detail.in_hours(total) } else { "" }
+      :verdict => verdict_text(stretch.ruling.verdict)
+      :clause => clauses_behind(stretch.ruling, contract, outcome)
+    })
 
     rows.push(row)
   }
 
-  unicode.format_table(rows, alignments)
+  unicode.format_table(rows, columns.map(column => column.alignment))
 }
 
 // Returns the moment that the allowance ran out, if it did.
