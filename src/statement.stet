@@ -6,8 +6,9 @@ import ./bill { Charge, Money, Rate }
 import ./calendar { Minute, Seconds, format_hours, format_with_weekday, seconds_per_minute }
 import ./contract { Clause, Contract, Reduction, Heading }
 import ./deductions
-import ./port_log { PortLog }
-import ./timesheet { Answer, Ruling, Verdict }
+import ./periods { DatedSpan }
+import ./port_log { Lines, PortLog }
+import ./timesheet { Answer, Ruling, Stretch, Verdict }
 
 // Without a `count` clause, all that's counted is whole minutes.
 type Detail = whole_minutes | shares_and_seconds
@@ -196,35 +197,32 @@ fn what_is_owed(contract: Contract, outcome: Outcome, detail: Detail) -> Text {
   }
 }
 
+fn overlong_log_note(span: DatedSpan) -> Text {
+  "the log runs for more than {port_log.usual_days} days, "
+    + "from {calendar.format(span.from)} to {calendar.format(span.to)}"
+}
+
+fn joined_lines_note(lines: Lines) -> Text {
+  "lines {lines.first} to {lines.last} of the log were read as one row"
+}
+
+const early_stop_note = "the clock stops before it's due to start, so no time counts"
+
+fn cut_short_note(stretch: Stretch) -> Text? {
+  seconds = try stretch.cut_short_to()
+  "the allowance runs out in the minute from {calendar.format(stretch.span.to - 1)}, "
+    + "which counts only {calendar.format_hours_with_seconds(seconds)}"
+}
+
 // Points out what's allowed, but could also come from a slip in the log, or look like one.
-fn notes(log: PortLog, outcome: Outcome) -> Text? {
-  var remarks = List<Text>()
-  if log.overlong_span() is some(span) {
-    remarks.push(
-      "the log runs for more than {port_log.usual_days} days, "
-        + "from {calendar.format(span.from)} to {calendar.format(span.to)}"
-    )
-  }
-
-  for lines in log.joined_lines {
-    remarks.push("lines {lines.first} to {lines.last} of the log were read as one row")
-  }
-
-  for unused in outcome.unused { remarks.push(apply.explain(unused)) }
-  if outcome.stop.at < outcome.start.at {
-    remarks.push("the clock stops before it's due to start, so no time counts")
-  }
-
-  for stretch in outcome.sheet.stretches {
-    seconds = stretch.cut_short_to() else continue
-    remarks.push(
-      "the allowance runs out in the minute from {calendar.format(stretch.span.to - 1)}, "
-        + "which counts only {calendar.format_hours_with_seconds(seconds)}"
-    )
-  }
-
-  if remarks.is_empty() { return none }
-  remarks.map(remark => "Note: {remark}.\n").join("")
+fn notes_on(log: PortLog, outcome: Outcome) -> List<Text> {
+  var notes = List<Text>()
+  if log.overlong_span() is some(span) { notes.push(overlong_log_note(span)) }
+  for lines in log.joined_lines { notes.push(joined_lines_note(lines)) }
+  for unused in outcome.unused { notes.push(apply.explain(unused)) }
+  if outcome.stop.at < outcome.start.at { notes.push(early_stop_note) }
+  notes.append(outcome.sheet.stretches.filter_map(stretch => cut_short_note(stretch)))
+  notes
 }
 
 pub fn as_text(
@@ -239,7 +237,8 @@ pub fn as_text(
   sections.push(stretch_table(contract, outcome, detail))
   sections.push(summary(contract, outcome, detail))
   if with_deductions { sections.push(deduction_table(contract, outcome, detail)) }
-  if notes(log, outcome) is some(text) { sections.push(text) }
+  notes = notes_on(log, outcome)
+  if not notes.is_empty() { sections.push(notes.map(note => "Note: {note}.\n").join("")) }
   sections.push("{what_is_owed(contract, outcome, detail)}\n")
   sections.join("\n")
 }

@@ -424,7 +424,7 @@ fn Voyage.allowed_seconds(self) -> Int { @allowed * @grid.step * 60 }
 data Line { from: Int, to: Int, finding: Finding, counted: Int, total: Int }
 
 // Counts a minute at a time, since the allowance can run out anywhere in a slot.
-fn Voyage.lines(self, start: Winner, stop: Winner, edit remarks: List<Text>) -> List<Line> {
+fn Voyage.lines(self, start: Winner, stop: Winner, edit notes: List<Text>) -> List<Line> {
   var from = min(start.slot, stop.slot), to = stop.slot
   for row in @rows() {
     from = min(from, row.from)
@@ -449,7 +449,7 @@ fn Voyage.lines(self, start: Winner, stop: Winner, edit remarks: List<Text>) -> 
       var seconds = line.finding.seconds
       if 0 < left < seconds {
         seconds = left
-        remarks.push(
+        notes.push(
           "the allowance runs out in the minute from {stamp(minute)}, which counts only "
             + @in_hours(left)
         )
@@ -558,12 +558,12 @@ fn Voyage.expected(self, with_deductions: Bool) -> List<Text> {
   stop = @winner(@stops, "C", edit unused_stops)
     else return ["the clock never stops: {unused_stops.join("; ")}"]
 
-  var remarks = @log_notes() + unused_starts + unused_stops
+  var notes = @log_notes() + unused_starts + unused_stops
   if stop.slot < start.slot {
-    remarks.push("the clock stops before it's due to start, so no time counts")
+    notes.push("the clock stops before it's due to start, so no time counts")
   }
 
-  lines = @lines(start, stop, edit remarks)
+  lines = @lines(start, stop, edit notes)
   allowed = @allowed_seconds()
   share = if @has_count_clause() { " Share" } else { "" }
   var text: List<Text> = ["From To Length{share} Counted Total Verdict Clause"]
@@ -582,7 +582,7 @@ fn Voyage.expected(self, with_deductions: Bool) -> List<Text> {
   ])
 
   if with_deductions { text.append(@deductions(lines) + [""]) }
-  if not remarks.is_empty() { text.append(remarks.map(remark => "Note: {remark}.") + [""]) }
+  if not notes.is_empty() { text.append(notes.map(note => "Note: {note}.") + [""]) }
   text + [@owed(used)]
 }
 
