@@ -14,25 +14,14 @@ const figure_bytes = ascii_set("0123456789-:.,")
 // Three places are enough for tonnes, which are weighed to the kilogram.
 pub type Number = Decimal(3)
 
-// To look ahead, or to keep a place for a later mistake, make a copy. Copies share `line_starts`,
-// so one costs no more in a long contract.
-pub type Words { input: scan.Scanner, line_starts: Frozen<List<Int>> }
+// A place in a contract. It owns nothing, so to look ahead, or to keep a place for a later mistake,
+// make a copy.
+pub type Words { input: scan.Scanner, line_breaks_passed: Int = 0 }
 
 pub fn Words.new(text: Str) -> Words {
-  var input = scan.new(text, scan.Comments { line: "#" })
-  _ = input.eat("\u{feff}")  // Notepad may begin a file with a byte-order mark.
-  _ = input.skip_to_token()
-  Words { input, line_starts: Frozen.of(line_starts_in(text)) }
-}
-
-fn line_starts_in(text: Str) -> List<Int> {
-  var starts = List<Int>(), offset = 0
-  for line in text.split('\n') {
-    starts.push(offset)
-    offset += line.size + 1
-  }
-
-  starts
+  var words = Words { input: scan.new(text, scan.Comments { line: "#" }) }
+  _ = words.eat_mark("\u{feff}")  // Notepad may begin a file with a byte-order mark.
+  words
 }
 
 // The spelling by which names are compared, so that "Hoses off" in a log is the event hoses-off.
@@ -43,9 +32,7 @@ pub fn name_key(name: Str) -> Text {
 pub fn Words.is_at_end(self) -> Bool { @input.is_at_end() }
 
 // The line of what comes next.
-pub fn Words.line(self) -> Int {
-  @line_starts.partition_point(start => start <= @input.offset())
-}
+pub fn Words.line(self) -> Int { @line_breaks_passed + 1 }
 
 pub fn Words.mistake(self, take message: Text) -> Mistake { Mistake { line: @line(), message } }
 
@@ -66,9 +53,16 @@ pub fn Words.peek_word(self) -> Text {
 // A comma after it is punctuation.
 pub fn Words.peek_figure(self) -> Str { @peek(figure_bytes).trim_suffix(",") }
 
+// Skips comments too. No token has a line break in it, so they're all counted here.
+fn Words.skip_space(edit self) {
+  start = @input.offset()
+  _ = @input.skip_to_token()
+  @line_breaks_passed += @input.text_since(start).bytes.count(byte => byte == '\n')
+}
+
 fn Words.skip(edit self, bytes: AsciiSet) {
   @input.skip_while(bytes)
-  _ = @input.skip_to_token()
+  @skip_space()
 }
 
 pub fn Words.skip_word(edit self) { @skip(word_bytes) }
@@ -83,7 +77,7 @@ pub fn Words.eat(edit self, keyword: Str) -> Bool {
 
 pub fn Words.eat_mark(edit self, mark: Str) -> Bool {
   is_next = @input.eat(mark)
-  _ = @input.skip_to_token()
+  @skip_space()
   is_next
 }
 
