@@ -99,18 +99,18 @@ fn refuse_time_after_days(range: DayRange, rest: Words) {
     fail time_after_days(last.line, "Monday to Friday while 08:00", "Monday 00:00 to Friday 08:00")
   }
 
-  if last.time is none and lone_day_after_or(rest) is some(next) and next.time is not none {
+  if last.time is none and timed_day_after_or(rest) is some(next) {
     fail time_after_days(next.line, "Monday or Thursday while 08:00", "Monday or (Thursday 08:00)")
   }
 }
 
-// Returns the day that an `or` brings next, unless it begins a range. This looks ahead so that the
-// refusal comes before any other of that `or`, as in `not Monday or Thursday 08:00`.
-fn lone_day_after_or(words: Words) -> Day? {
+// Returns the day that an `or` brings next, if it has a time and doesn't begin a range. This looks
+// ahead so that its refusal comes before any other, as in `not Monday or Thursday 08:00`.
+fn timed_day_after_or(words: Words) -> Day? {
   var ahead = copy words
   if not ahead.eat("or") { return none }
   next = read_day(edit ahead, try next_day_kind(ahead))
-  if ahead.peek_word() == "to" { none } else { next }
+  if next.time is none or ahead.peek_word() == "to" { none } else { next }
 }
 
 fn time_after_days(line: Int, on_each: Str, on_last: Str) -> Mistake {
