@@ -21,8 +21,8 @@ None.
    counted and what the allowance cuts from its last minute, it makes up the time that the clock
    ran.
 8. Nothing is skipped unnoticed on the way to a bill. A misspelled event, a malformed time or a
-   clause that can't be read is refused with its line. A row that's lost inside a remark's quotes
-   gets a refusal or a note.
+   clause that can't be read is refused with its line, unless it's in a row that a remark's quotes
+   have swallowed. No row is lost in that way without a refusal or a note.
 
 ## Other rules
 ### The contract
@@ -35,14 +35,12 @@ None.
   `Monday to Monday` includes its last day, and so is just Monday.
 - A time after several days is refused with the line of the day that has the time. A parenthesis or
   a defined name keeps days apart, so `(Monday) or Thursday 08:00` is allowed.
-- A phrase can be nested 200 deep, and a chain of definitions 1,000. The phrases between one
-  definition and the next count toward the 1,000.
 
 ### The log
 - Its header names `event`, `from` and `to` once each. Other headings may repeat.
 - A time may have seconds only if they're `:00`.
-- A row of several lines gets its note even if all its cells are blank. Any other is refused if a
-  cell's quotes, taken as plain text, show either sign of a swallowed row:
+- A row of several lines gets its note even if all its cells are blank. One that isn't blank is
+  refused if a cell's quotes, taken as plain text, show either sign of a swallowed row:
   - The cell's first and last lines make whole rows, and either quote is alone in its cell.
   - A time inside the quotes falls in the `from` column. Just one such time is allowed, where it
     only takes the place of the row's own `from`, which has moved to another column.
@@ -56,10 +54,6 @@ None.
   waits for never comes. The statement notes each one. If none applies, there's no statement.
 - If the clock stops before it's due to start, nothing counts, and the statement notes that.
 - A spell is measured whole, including any part before the clock starts or after it stops.
-- Every day has 24 hours. For a port that changes its clocks during a call, write the log in one
-  offset throughout.
-- The calendar runs from 0000-01-01 00:00 up to 9999-12-31 23:59, and a time that would be later
-  never comes. Days and weeks go on past both ends, so no spell is cut short there.
 
 ### The statement
 - A counted or excused stretch cites every excuse and `count` clause that applies, together in the

@@ -1,13 +1,21 @@
 # laytime
 
-Works out whether a ship used more loading time than its contract allowed, and what is owed. You
-write the contract's clauses in a small language. The command runs them over the port log, and
-prints a statement with the clause behind every stretch of time.
+A ship's contract allows it so much time to load, and the charterer pays the owner for any overrun.
+`laytime` is a command for the operations staff who work that out. You write the contract's clauses
+in a small language, and the command runs them over the port log. It prints a statement that shows
+the clause behind every stretch of time, and what is owed.
+
+*Laytime* is time counted within the allowance, *demurrage* is time counted beyond it, and
+*despatch* is what some owners pay for time saved.
+
+## Running it
+From this folder, build the command, and then give it a contract and a log:
 
     stet build
     tmp/main examples/rain.clauses examples/rain.csv
 
-The contract:
+The contract, examples/rain.clauses, names the events that may be logged, and then gives its
+clauses:
 
 ```
 title "MV Straits Pioneer, loading at Singapore"
@@ -24,7 +32,7 @@ clause 10 "Demurrage": demurrage USD 18,000 per day
 clause 11 "Despatch":  despatch USD 9,000 per day
 ```
 
-The log:
+The log, examples/rain.csv, says when each event happened:
 
 ```
 event,from,to,remarks
@@ -36,7 +44,7 @@ rain,2027-03-03 02:00,2027-03-03 05:00,
 breakdown,2027-03-03 04:00,2027-03-03 06:00,ship's crane again
 ```
 
-The statement:
+The command prints this statement:
 
 ```
 MV Straits Pioneer, loading at Singapore
@@ -64,9 +72,9 @@ Time over        7:15 (0d 07h 15m)
 The charterer owes USD 5,437.50 in demurrage, for 7:15 at USD 18,000.00 per day (clause 10).
 ```
 
-*Laytime* is time counted within the allowance, *demurrage* is time counted beyond it, and
-*despatch* is what some owners pay for time saved. examples/new-year.clauses is a fuller contract,
-with weekends, holidays and working days.
+The allowance runs out at 00:30 on Wednesday. So Monday's rain is excused and Wednesday's isn't,
+while a breakdown is excused on both days. examples/new-year.clauses is a fuller contract, with
+weekends, holidays and working days.
 
 The statement runs from the first logged time to the last, and further if the clock starts earlier
 or stops later. If the clock stops before all of those, the statement begins at the stop.
@@ -74,35 +82,10 @@ or stops later. If the clock stops before all of those, the statement begins at 
 The exit code is 0 for a statement, 1 for a mistake in the contract or the log, 2 for a wrong
 command line or a file that can't be read, and 3 if the statement couldn't be written.
 
-## The log
-The log is CSV in UTF-8, with the columns `event`, `from` and `to`. Other columns are ignored. Rows
-may be in any order, and may overlap. Times are the port's local time, as `2027-03-01 14:30`, and
-`24:00` is the end of a day. A moment leaves `to` empty. `All fast` in the log is `all-fast` in the
-contract. An event that the contract doesn't declare is refused, in case it's misspelled. Lines end
-with LF or CR LF.
-
-**A mistyped date.** A log can't show that a date is wrong, so it's billed as it stands. But if its
-latest time is more than 21 days after its earliest, the statement's first note says so:
-
-    Note: the log runs for more than 21 days, from 2027-02-01 15:00 to 2027-03-03 09:45.
-
-Only logged times matter, and exactly 21 days gets no note. So a mistyped date that leaves the log
-within 21 days gets none.
-
-**Remarks of several lines.** A remark in double quotes may have several lines. But two stray quotes
-look the same, and all the rows between them become one. The log is refused where that's likely, as
-with two ditto marks (`"`), but never because of a time outside the quotes. To mend it, remove the
-stray quote, or put the remark on one line. Otherwise it's billed as it was read, and every row of
-several lines, the header too, gets a note:
-
-    Note: lines 8 to 9 of the log were read as one row.
-
-So a row that's lost to stray quotes may get only a note, even if its time is malformed. Check those
-lines. These notes are in the log's order, after the one for 21 days and before all others.
-
-## The contract
-Capitals and line breaks make no difference, and `#` begins a comment. Declare a name before you use
-it.
+## Writing a contract
+A contract declares its events, and then has a rule in each clause. It needs an allowance, a start,
+a stop and a demurrage rate. Capitals and line breaks make no difference, and `#` begins a comment.
+Declare a name before you use it.
 
 | Write | For |
 |-|-|
@@ -112,6 +95,7 @@ it.
 | `define weekend = CONDITION` | a name for a condition |
 | `clause 6(a) "Notice": RULE` | a clause. Each has its own number, and the title is optional |
 
+### Rules
 | Rule | Meaning |
 |-|-|
 | `allow 3 days 12 hours` | The allowance, in days, hours and minutes. |
@@ -125,7 +109,8 @@ it.
 | `demurrage USD 18,000 per day` | What the charterer pays for an overrun, pro rata. It may be `per hour` or `per minute`. |
 | `despatch USD 9,000 per day` | What the owner pays for the allowance that's left. Without this clause, nothing is owed for time saved. |
 
-A contract needs an allowance, a start, a stop and a demurrage rate.
+### Conditions
+A condition picks out some minutes.
 
 | Condition | The minutes |
 |-|-|
@@ -145,6 +130,19 @@ A range includes its last day if that has no time, and otherwise ends as its las
 12:00 isn't in `08:00 to 12:00`. A *spell* is an unbroken run, so rows that touch or overlap make
 one. There's no `and`, since "Sundays and holidays" means `or`.
 
+### Times
+A start or a stop is at one of these.
+
+| Time | Meaning |
+|-|-|
+| `notice` | A logged moment, or the first if there are several. `end of notice` is the last. |
+| `start of loading`, `end of loading` | A period's earliest start, or its latest end. |
+| `2027-02-04 08:00` | That time. |
+| `6 hours after TIME` | So much later, by the clock on the wall. |
+| `next CONDITION from TIME` | The first minute that meets it, which may be TIME itself. |
+| `later of TIME, TIME` | Whichever is later. Both have to come. |
+
+### Phrases that could be read two ways
 Three kinds of phrase have a fixed meaning. Wherever else a phrase could be read two ways, as
 `rain while loading or swell` could, the command asks for parentheses.
 - `unless` covers all that's on either side of it. `Sunday or holiday unless loading or shifting`
@@ -166,14 +164,12 @@ is allowed, as in `Sunday or Saturday 12:00 to Monday 08:00`.
 | `Monday to Friday 08:00` | `Monday to Friday while 08:00` | `Monday 00:00 to Friday 08:00` |
 | `Monday or Thursday 08:00` | `Monday or Thursday while 08:00` | `Monday or (Thursday 08:00)` |
 
-| Time | Meaning |
-|-|-|
-| `notice` | A logged moment, or the first if there are several. `end of notice` is the last. |
-| `start of loading`, `end of loading` | A period's earliest start, or its latest end. |
-| `2027-02-04 08:00` | That time. |
-| `6 hours after TIME` | So much later, by the clock on the wall. |
-| `next CONDITION from TIME` | The first minute that meets it, which may be TIME itself. |
-| `later of TIME, TIME` | Whichever is later. Both have to come. |
+## Writing a log
+The log is CSV in UTF-8, with the columns `event`, `from` and `to`. Other columns are ignored, and a
+remark in double quotes may have several lines. Rows may be in any order, and may overlap. Times are
+the port's local time, as `2027-03-01 14:30`, and `24:00` is the end of a day. A moment leaves `to`
+empty. `All fast` in the log is `all-fast` in the contract. An event that the contract doesn't
+declare is refused, in case it's misspelled.
 
 ## Time that counts in part
 A `count` clause has the minutes of any condition count at a share. With `once the allowance is
@@ -181,7 +177,7 @@ spent`, that gives half-rate demurrage.
 
     tmp/main examples/swell.clauses examples/swell.csv
 
-The contract:
+That contract has three `count` clauses:
 
 ```
 title "MV Sentosa Dawn, loading at Singapore"
@@ -198,7 +194,7 @@ clause 10 "Storm":     count storm at 50% once the allowance is spent
 clause 11 "Demurrage": demurrage USD 18,000 per day
 ```
 
-The log:
+In its log, they overlap:
 
 ```
 event,from,to
@@ -210,7 +206,7 @@ storm,2027-03-01 18:00,2027-03-01 23:15
 swell,2027-03-01 22:00,2027-03-01 23:15
 ```
 
-The statement:
+The statement shows the share at which each stretch counts:
 
 ```
 MV Sentosa Dawn, loading at Singapore
@@ -274,7 +270,51 @@ Total deducted      6:30
   from 17:00 on Monday had both rain and a breakdown, and is on clause 8's line alone.
 - What the allowance cuts from its last minute is no clause's deduction, and stays in its note.
 
+## Limits
+**A mistyped date is billed as it stands,** since a log can't show that a date is wrong. But if the
+log's latest time is more than 21 days after its earliest, the statement's first note says so:
+
+    Note: the log runs for more than 21 days, from 2027-02-01 15:00 to 2027-03-03 09:45.
+
+Only logged times matter, and exactly 21 days gets no note. So a mistyped date that leaves the log
+within 21 days gets none.
+
+**Two stray quotes can swallow a row.** They look the same as a remark of several lines, so all the
+rows between them become one. The log is refused where that's likely, as with two ditto marks (`"`),
+but never because of a time outside the quotes. To mend it, remove the stray quote, or put the
+remark on one line. Otherwise it's billed as it was read, and every row of several lines, the header
+too, gets a note:
+
+    Note: lines 8 to 9 of the log were read as one row.
+
+So a row that's lost to stray quotes may get only a note, even if its time is malformed. Check those
+lines. These notes are in the log's order, after the one for 21 days and before all others.
+
+**A log's lines have to end in LF or CR LF.** One whose lines end in anything else may be read as
+having no rows.
+
+**Of a moment that's logged twice, the earlier is used,** and there's no note. So leave a rejected
+notice out of the log, or the clock may start from it and not from the good one.
+
+**A point is always a decimal point.** So `36.30 hours` is 36:18, and `30.000 tonnes` is thirty.
+The statement's `Time allowed` shows what was read.
+
+**Waiting with `next` for something that never comes can take seconds, and much memory,** since it
+looks as far as the year 9999.
+
+**Every day has 24 hours.** For a port that changes its clocks during a call, write the log in one
+offset throughout.
+
+**The calendar runs from 0000-01-01 00:00 up to 9999-12-31 23:59,** and a time that would be later
+never comes. Days and weeks go on past both ends, so no spell is cut short there.
+
+**A phrase can be nested 200 deep, and a chain of definitions 1,000.** The phrases between one
+definition and the next count toward the 1,000.
+
 ## What's proved, and what's tested
+In short, the counting and the bill are proved, while reading the files and printing the statement
+are only tested. `stet prove` checks the proofs, and `stet test --scripts` runs the tests.
+
 The proofs begin with a contract and a log that have been read, and end with the stretches, the
 deductions and the bill, before they're printed. So they don't show that the files were read as you
 meant them. Nor is it proved that a run never crashes, or that it's quick.
@@ -331,18 +371,18 @@ days after another, and the two times that are given for the note are its earlie
   share of one clause whose condition it meets, unless it's the one that ends the allowance.
 - Demurrage is never for more time than the clock ran beyond the allowance.
 
-**Only tested:**
-- Reading the two files. That includes finding every row of the log and which have several lines,
-  reading rates and shares, turning dates, weekdays and lengths into minutes, working out an
-  allowance from a cargo, grouping a phrase's words, and refusing a mistake with its line. So it's
-  only tested that no row is lost to a quote without a refusal or a note. One step is proved: once a
-  share's numbers are read, they make exactly 1 to 59 seconds of a minute, with no rounding, or are
-  refused.
-- Printing. That includes naming the clauses behind each stretch, the share as it was written, the
-  running total, the summary with its `Allowance spent` time, the table of deductions with its
-  total, the notes, and the sentence that says what's owed.
-- The command itself, which passes the files along and sets the exit code. So it's only tested that
-  `--deductions` changes nothing but its table.
+**What is only tested.**
+- Reading the two files is only tested. That includes finding every row of the log and which have
+  several lines, reading rates and shares, turning dates, weekdays and lengths into minutes, working
+  out an allowance from a cargo, grouping a phrase's words, and refusing a mistake with its line. So
+  it's only tested that no row is lost to a quote without a refusal or a note. One step is proved:
+  once a share's numbers are read, they make exactly 1 to 59 seconds of a minute, with no rounding,
+  or are refused.
+- Printing is only tested. That includes naming the clauses behind each stretch, the share as it was
+  written, the running total, the summary with its `Allowance spent` time, the table of deductions
+  with its total, the notes, and the sentence that says what's owed.
+- The command itself, which passes the files along and sets the exit code, is only tested. So is the
+  rule that `--deductions` changes nothing but its table.
 
 The tests compare every line of a statement, with and without its deductions, with a slow model's,
 on generated contracts and logs. Those have every kind of condition and time, several starts and
